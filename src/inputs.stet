@@ -1,0 +1,104 @@
+// Reads the three input files, and checks each number's range as it comes in.
+import csv
+import json
+import ./camera { Calibration, Coordinate }
+import ./chainage { Fix, Microseconds, Millimeters, Track }
+import ./survey { Detection, PixelBox }
+
+pub data Invalid { message: Text }
+
+pub fn parse_calibration(text: Str) -> Calibration {
+  json.decode_strict<Calibration>(text) catch e { fail Invalid { message: "{e}" } }
+}
+
+// Times and chainages are read as floats and then rounded, since other programs often write more
+// digits than a Decimal would take, as in 0.03333333333333333.
+type Seconds = F64 where -4e12 <= it <= 4e12, "must be from -4e12 to 4e12"
+type Meters = F64 where -1e9 <= it <= 1e9, "must be from -1e9 to 1e9"
+
+type RoundedSeconds = Decimal(6)
+type RoundedMeters = Decimal(3)
+
+fn to_microseconds(seconds: Seconds) -> Microseconds {
+  (RoundedSeconds.from_float(seconds, :half_even) else panic("Seconds is in range")).units
+}
+
+fn to_millimeters(meters: Meters) -> Millimeters {
+  (RoundedMeters.from_float(meters, :half_even) else panic("Meters is in range")).units
+}
+
+// Passes on each row after the header, with its line number. Other columns are ignored.
+fn for_each_row<Row: csv.Csv + Owned>(
+  text: Str,
+  optional_columns: [Str],
+  handle: fn(Row, Int) fails Invalid,
+) {
+  {
+    var reader = csv.named_reader(text, ',')
+    reader.rename_columns(name => name.trim())
+
+    // Otherwise an empty file, or the wrong one, could pass for a road with no defects.
+    for name in csv.column_names<Row>() {
+      if not reader.names.has(name) and not optional_columns.has(name) {
+        fail Invalid { message: "the header has no column named {name}" }
+      }
+    }
+
+    options = csv.RecordOptions { allow_missing: optional_columns, trim_cells: true }
+    while reader.next() { handle(reader.decode<Row>(options), reader.line) }
+  } catch e {
+    fail Invalid {
+      message: match e {
+        csv.ParseError(error) => "{error}"
+        csv.RecordError(error) => "{error}"
+        Invalid(error) => error.message
+      },
+    }
+  }
+}
+
+data LogRow { time_s: Seconds, chainage_m: Meters }
+LogRow is csv.Csv
+
+pub fn parse_log(text: Str) -> Track {
+  var track = Track.new()
+  for_each_row<LogRow>(text, [], (row, line) => {
+    fix = Fix { time: to_microseconds(row.time_s), chainage: to_millimeters(row.chainage_m) }
+    if not track.add(fix) {
+      fail Invalid { message: "line {line}: time_s must be later than in the row before" }
+    }
+  })
+
+  if track.fixes.is_empty() { fail Invalid { message: "the log has no rows" } }
+  track
+}
+
+data DetectionRow {
+  frame: Text,
+  time_s: Seconds,
+  left: Coordinate,
+  top: Coordinate,
+  right: Coordinate,
+  bottom: Coordinate,
+  label: Text = "",
+}
+
+DetectionRow is csv.Csv
+
+pub fn parse_detections(text: Str) -> List<Detection> {
+  var detections = List<Detection>()
+  for_each_row<DetectionRow>(text, ["label"], (row, line) => {
+    if row.frame.is_empty() { fail Invalid { message: "line {line}: frame is empty" } }
+
+    // This usually means that the detector wrote a width and a height, or counts y upward.
+    if row.left > row.right or row.top > row.bottom {
+      fail Invalid { message: "line {line}: a box needs left <= right and top <= bottom" }
+    }
+
+    box = PixelBox { left: row.left, top: row.top, right: row.right, bottom: row.bottom }
+    time = to_microseconds(row.time_s)
+    detections.push(Detection { frame: row.frame, time, box, label: row.label })
+  })
+
+  detections
+}

@@ -1,0 +1,85 @@
+const calibration = `
+  {"height_mm": 1500, "pitch_down_deg": 8.5, "roll_clockwise_deg": -1,
+   "focal_length_px": 1000, "principal_point_px": {"x": 960, "y": 540}}
+  `
+
+const header = "frame,time_s,left,top,right,bottom\n"
+
+test "a calibration is read" {
+  expect parse_calibration(calibration) == Calibration {
+    height_mm: 1500.0,
+    pitch_down_deg: 8.5,
+    roll_clockwise_deg: -1.0,
+    focal_length_px: 1000.0,
+    principal_point_px: camera.Pixel { x: 960.0, y: 540.0 },
+  }
+}
+
+test "a calibration that's impossible or misspelled is refused" {
+  expect parse_calibration(calibration.replace("1500", "0")) fails Invalid {
+    message: `"height_mm": must be above 0, and at most 1e6`,
+  }
+
+  expect parse_calibration(calibration.replace("8.5", "91")) fails Invalid {
+    message: `"pitch_down_deg": must be from -90 to 90`,
+  }
+
+  expect parse_calibration(calibration.replace("1000", `"NaN"`)) fails Invalid { .. }
+  expect parse_calibration(calibration.replace("pitch_down", "pitch")) fails Invalid { .. }
+}
+
+test "a log is rounded to microseconds and millimeters" {
+  log =
+    "chainage_m, speed, time_s\r\n-1.0006, 9, 0.03333333333333333\r\n1e9, 9, 1799308800.000001\r\n"
+  expect parse_log(log).fixes == [
+    Fix { time: 33_333, chainage: -1001 },
+    Fix { time: 1_799_308_800_000_001, chainage: 1_000_000_000_000 },
+  ]
+}
+
+test "a log needs rows, in order of time" {
+  expect parse_log("time_s,chainage_m\n") fails Invalid { message: "the log has no rows" }
+  expect parse_log("time_s,chainage_m\n2,10\n{each(1, 2)},20\n") fails Invalid {
+    message: "line 3: time_s must be later than in the row before",
+  }
+}
+
+test "a number that's missing or out of range is refused" {
+  expect parse_log("time_s,chainage_m\n0,{each("", "x", "NaN", "inf", "2e9")}\n") fails Invalid {
+    ..,
+  }
+
+  expect parse_log("time_s,chainage_m\n5e12,0\n") fails Invalid {
+    message: "time_s: must be from -4e12 to 4e12, on line 2",
+  }
+}
+
+test "a detection's label is optional" {
+  box = PixelBox { left: -1.0, top: 2.0, right: 3.5, bottom: 4.0 }
+  expect parse_detections("{header}007,1.5,-1,2,3.5,4\n")
+    == [Detection { frame: "007", time: 1_500_000, box, label: "" }]
+  expect parse_detections("label,{header}crack,007,1.5,-1,2,3.5,4\n")[0].label == "crack"
+  expect parse_detections("label,{header},007,1.5,-1,2,3.5,4\n")[0].label == ""
+}
+
+test "a detection needs a frame, and a box that isn't inside out" {
+  expect parse_detections("{header} ,1,1,2,3,4\n") fails Invalid {
+    message: "line 2: frame is empty",
+  }
+
+  expect parse_detections("{header}a,1,{each("3,2,1,4", "1,4,3,2")}\n") fails Invalid {
+    message: "line 2: a box needs left <= right and top <= bottom",
+  }
+}
+
+test "only a file with the right header means that there are no defects" {
+  expect parse_detections(header).is_empty()
+  expect parse_detections(each("", "time_s,chainage_m\n")) fails Invalid {
+    message: "the header has no column named frame",
+  }
+}
+
+test "every time and chainage in range can be converted" (seconds: Seconds, meters: Meters) {
+  expect (F64(to_microseconds(seconds)) / 1e6 - seconds).abs() <= 1e-6 + seconds.abs() * 1e-15
+  expect (F64(to_millimeters(meters)) / 1e3 - meters).abs() <= 0.000501
+}
