@@ -18,3 +18,23 @@
    timestamps, and none is made up for a time that the log doesn't cover.
 4. A lateral offset is in exactly one lane, or on the shoulder, by the configured lane widths.
 5. A defect is reported where the camera saw it, whichever way along the road the van was driving.
+
+## Other rules that a user would notice
+- A lane includes its left edge, so an offset on a boundary is in the lane to its right. The right
+  edge of the last lane is on the shoulder.
+- A line of sight that dips by 1e-9 radians or less counts as on the horizon, so that rounding can't
+  put a horizon pixel on the road.
+- A detection that's both above the horizon and outside the log is rejected for the horizon.
+- Only the frame's time has to be within the log. The defect may be past the log's last chainage, and
+  chainage may be negative.
+- A gap in the log is interpolated across, however long it is.
+- Times are rounded to microseconds, and distances to millimeters. The lane goes by the rounded offset.
+- Rows and rejections keep the order of the detections. A row has its frame and label as they were
+  given, less any spaces around them.
+- A box may stick out of the frame, but one with `left > right` or `top > bottom` is invalid. So is an
+  empty `frame`, a CSV without its header, and a log without rows.
+- One invalid row stops the run before anything is printed, and the message gives its line.
+- Unknown CSV columns are ignored, but an unknown name in the calibration is invalid.
+- Pitch is within ±90° and roll within ±180°. To keep the arithmetic in range, height is above 0 and at
+  most 1 km, focal length is from 1 to 1e9, pixels are within ±1e9, chainage and the camera's offset
+  are within ±1e9 m, and times are within ±4e12 s.
