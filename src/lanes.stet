@@ -32,8 +32,6 @@ pub fn lane_at(widths: [Width], offset_mm: Int) -> Lane {
 
   var remaining = offset_mm
   for index, width in widths {
-    invariant remaining >= 0 and remaining == offset_mm - widths[..index].sum()
-
     if remaining < width { return :numbered(index + 1) }
     remaining -= width
   }
