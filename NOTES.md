@@ -27,6 +27,8 @@
 - A detection that's both above the horizon and outside the log is rejected for the horizon.
 - Only the frame's time has to be within the log. The defect may be past the log's last chainage, and
   chainage may be negative.
+- `--facing` always wins over the log, with no warning. If the log moves only the other way, the van
+  was backing up, and a defect is still in front of the camera.
 - A gap in the log is interpolated across, however long it is.
 - Times are rounded to microseconds, and distances to millimeters. The lane goes by the rounded offset.
 - Rows and rejections keep the order of the detections. A row has its frame and label as they were

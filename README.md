@@ -32,7 +32,7 @@ There's an example of each file in sample/. Pixels count from the top left of th
 | `--log FILE` | A CSV with the columns `time_s` and `chainage_m`, which is the camera's own chainage. Each row is later than the one before. |
 | `--lane MM` | A lane's width. Give one for each lane, from left to right. |
 | `--camera-offset MM` | How far the camera is to the right of the lane line. |
-| `--facing increasing` or `decreasing` | How chainage runs in front of the camera. It's only needed if the log moves both ways, or not at all. If the van turned around, split the log there instead. |
+| `--facing increasing` or `decreasing` | How chainage runs in front of the camera. Without it, the van is taken to drive forward, so give it if the van was backing up, or if the log moves both ways or not at all. If the van turned around, split the log there instead. |
 | `DETECTIONS` | A CSV with the columns `frame`, `time_s` (on the log's clock), `left`, `top`, `right`, `bottom`, and optionally `label`. `-` reads standard input. |
 
 The exit code is 0 even if some detections were rejected. It's 1 for invalid input, 2 for a wrong

@@ -17,7 +17,7 @@ data Options {
   log: cli.File,  // a CSV of time_s,chainage_m
   lane_widths: LaneWidths,  // a lane's width, repeated for each lane from left to right
   camera_offset_mm: Millimeters,  // how far the camera is to the right of lane 1's left edge
-  facing: Facing?,  // how chainage runs ahead of the camera, if the log doesn't show it
+  facing: Facing?,  // how chainage runs ahead of the camera, by default the way the log moves
 }
 
 type LaneWidths = List<lanes.Width> where it.size > 0
@@ -55,6 +55,13 @@ fn load<T: Owned>(file: cli.File?, parse: fn(Str) -> T fails inputs.Invalid) -> 
 }
 
 fn load_survey(options: Options) -> Survey {
+  // Only the user can know that the van was backing up, so --facing wins over the log.
+  claim if succeeds { result.facing == (options.facing else result.track.facing()) }
+  claim if succeeds {
+    result.camera_offset_mm == options.camera_offset_mm
+      and result.lane_widths == options.lane_widths
+  }
+
   calibration = load(options.camera, inputs.parse_calibration)
   track = load(options.log, inputs.parse_log)
   facing = options.facing

@@ -74,6 +74,19 @@ test "a log that goes both ways, or nowhere, needs --facing" with scenarios {
   })
 }
 
+test "--facing wins over a log that moves only the other way, as when the van backs up"
+    with scenarios {
+  with_tool(() => {
+    write_file("log.csv", "time_s,chainage_m\n0,1010\n10,990\n")
+    expect run_command("{setup} --facing increasing found.csv")
+      == CommandResult { stdout: "{header}1010.000,3800,2,150,10.000,pothole\n" }
+
+    write_file("log.csv", "time_s,chainage_m\n0,990\n10,1010\n")
+    expect run_command("{setup} --facing decreasing found.csv")
+      == CommandResult { stdout: "{header}990.000,3800,2,150,10.000,pothole\n" }
+  })
+}
+
 test "invalid input is named, and nothing is printed for the rows before it" with scenarios {
   with_tool(() => {
     expect run_command("{setup} -", input: "{detections}9,1,5,5,4,6,crack\n")
