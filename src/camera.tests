@@ -34,6 +34,23 @@ test "a pixel exactly on the horizon is rejected, whichever way the rotation rou
   expect dashcam(0.0, 180.0).project(Pixel { x: each(0.0, 1920.0), y: 540.0 }) is none
 }
 
+test "the check in Camera.new passes at every pitch and roll" {
+  for pitch in -90..=90 {
+    for roll in -180..=180 {
+      camera = dashcam(F64(pitch), F64(roll))
+      expect is_rotation_to(camera.rotation, camera.calibration.road_axes())
+    }
+  }
+}
+
+test "a rotation doesn't pass for another pitch or roll" {
+  (pitch, roll) = each((-6.0, 1.5), (6.0, -1.5), (1.5, 6.0), (6.000000001, 1.5), (6.0, 1.500000001))
+  expect not is_rotation_to(
+    dashcam(pitch, roll).rotation,
+    dashcam(6.0, 1.5).calibration.road_axes(),
+  )
+}
+
 // The model below uses plain trigonometry, and nothing from extra/space.
 
 // Returns the pixel that's at (x, y) from the principal point until the camera is rolled.

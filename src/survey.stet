@@ -13,7 +13,12 @@ pub data Survey {
 
 pub data PixelBox { left: Coordinate, top: Coordinate, right: Coordinate, bottom: Coordinate }
 
-pub fn PixelBox.bottom_center(self) -> Pixel { Pixel { x: (@left + @right) / 2.0, y: @bottom } }
+pub fn PixelBox.bottom_center(self) -> Pixel {
+  claim never panics
+  claim result.y == @bottom and ((result.x - @left) - (@right - result.x)).abs() <= 1e-5
+
+  Pixel { x: (@left + @right) / 2.0, y: @bottom }
+}
 
 pub data Detection { frame: Text, time: Microseconds, box: PixelBox, label: Text }
 
@@ -31,7 +36,9 @@ pub fn Survey.locate(self, detection: Detection) -> Outcome {
   spec seen = @camera.project(pixel)
   spec logged = @track.chainage_at(detection.time)
 
+  claim never panics
   claim if @camera.sight_line(pixel).y >= 0.0 { result == :rejected(:horizon) }
+  claim if @camera.calibration.true_sight_line(pixel).y >= 0.0 { result == :rejected(:horizon) }
   claim (result is :rejected(:horizon)) == (seen is none)
   claim (result is :placed(_)) == (seen is not none and logged is not none)
   claim if result is :placed(place) and seen is some(point) and logged is some(van) {
