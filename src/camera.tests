@@ -54,18 +54,24 @@ test "a rotation doesn't pass for another pitch or roll" {
 // The model below uses plain trigonometry, and nothing from extra/space.
 
 // Returns the pixel that's at (x, y) from the principal point until the camera is rolled.
-fn rolled(x: F64, y: F64, roll_deg: F64) -> Pixel {
-  roll = roll_deg.to_radians()
-  Pixel { x: 960.0 + x * roll.cos() + y * roll.sin(), y: 540.0 - x * roll.sin() + y * roll.cos() }
+fn rolled(x: F64, y: F64, calibration: Calibration) -> Pixel {
+  roll = calibration.roll_clockwise_deg.to_radians()
+  center = calibration.principal_point_px
+  Pixel {
+    x: center.x + x * roll.cos() + y * roll.sin(),
+    y: center.y - x * roll.sin() + y * roll.cos(),
+  }
 }
 
 // Returns the pixel that shows a point on the road, or none if it isn't in front of the lens.
-fn photograph(point: RoadPoint, pitch_deg: F64, roll_deg: F64) -> Pixel? {
-  pitch = pitch_deg.to_radians()
-  depth = F64(point.ahead_mm) * pitch.cos() + 1500.0 * pitch.sin()
-  drop = 1500.0 * pitch.cos() - F64(point.ahead_mm) * pitch.sin()
+fn photograph(point: RoadPoint, calibration: Calibration) -> Pixel? {
+  pitch = calibration.pitch_down_deg.to_radians()
+  depth = F64(point.ahead_mm) * pitch.cos() + calibration.height_mm * pitch.sin()
+  drop = calibration.height_mm * pitch.cos() - F64(point.ahead_mm) * pitch.sin()
   if depth < 1.0 { return none }
-  rolled(1000.0 * F64(point.right_mm) / depth, 1000.0 * drop / depth, roll_deg)
+
+  scale = calibration.focal_length_px / depth
+  rolled(scale * F64(point.right_mm), scale * drop, calibration)
 }
 
 type Nearby = Int where -200_000 <= it <= 200_000
@@ -77,25 +83,76 @@ test "a point on the road is found again from its picture" (
   roll: Roll,
 ) {
   point = RoadPoint { ahead_mm, right_mm }
-  if photograph(point, pitch, roll) is some(pixel) {
-    expect dashcam(pitch, roll).project(pixel) == point
+  camera = dashcam(pitch, roll)
+  if photograph(point, camera.calibration) is some(pixel) { expect camera.project(pixel) == point }
+}
+
+// Any camera that a van might carry. Far beyond these ranges, a pixel's own rounding moves its
+// point by more than a millimeter, so a round trip couldn't be exact.
+type RealHeight = F64 where 100.0 <= it <= 10_000.0
+type RealFocalLength = F64 where 50.0 <= it <= 20_000.0
+type RealCenter = F64 where -10_000.0 <= it <= 10_000.0
+
+data RealCamera {
+  height: RealHeight,
+  pitch: Pitch,
+  roll: Roll,
+  focal_length: RealFocalLength,
+  center_x: RealCenter,
+  center_y: RealCenter,
+}
+
+fn RealCamera.calibration(self) -> Calibration {
+  Calibration {
+    height_mm: @height,
+    pitch_down_deg: @pitch,
+    roll_clockwise_deg: @roll,
+    focal_length_px: @focal_length,
+    principal_point_px: Pixel { x: @center_x, y: @center_y },
+  }
+}
+
+// These keep a point's pixel within a Coordinate, even through the longest lens.
+type OnThisRoad = Int where -20_000 <= it <= 20_000
+
+test "a point is found again at any height, focal length and principal point" (
+  real: RealCamera,
+  ahead_mm: OnThisRoad,
+  right_mm: OnThisRoad,
+) {
+  point = RoadPoint { ahead_mm, right_mm }
+  if photograph(point, real.calibration()) is some(pixel) {
+    expect Camera.new(real.calibration()).project(pixel) == point
+  }
+}
+
+fn expect_horizon_divides_frame(camera: Camera) {
+  calibration = camera.calibration
+  horizon = -calibration.focal_length_px * calibration.pitch_down_deg.to_radians().tan()
+  margin = calibration.focal_length_px * 1e-5
+  for x in [-900.0, 0.0, 333.0] {
+    for y in [horizon - 500.0, horizon - margin, horizon] {
+      expect camera.project(rolled(x, y, calibration)) is none
+    }
+
+    expect camera.project(rolled(x, horizon + margin, calibration)) is not none
   }
 }
 
 test "the horizon divides the frame, at every pitch and roll" {
   for pitch in -89..=89 {
-    for roll in -180..=180 by 5 {
-      camera = dashcam(F64(pitch), F64(roll))
-      horizon = -1000.0 * F64(pitch).to_radians().tan()
-      for x in [-900.0, 0.0, 333.0] {
-        for y in [horizon - 500.0, horizon - 0.01, horizon] {
-          expect camera.project(rolled(x, y, F64(roll))) is none
-        }
-
-        expect camera.project(rolled(x, horizon + 0.01, F64(roll))) is not none
-      }
-    }
+    for roll in -180..=180 by 5 { expect_horizon_divides_frame(dashcam(F64(pitch), F64(roll))) }
   }
+}
+
+// A camera that looks straight down or up has no horizon in its frame.
+type Oblique = F64 where -89.0 <= it <= 89.0
+
+test "the horizon divides the frame, at any height, focal length and principal point" (
+  real: RealCamera,
+  pitch: Oblique,
+) {
+  expect_horizon_divides_frame(Camera.new(RealCamera { ..real, pitch }.calibration()))
 }
 
 test "the highest camera can place the farthest pixel" {
