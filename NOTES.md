@@ -33,6 +33,8 @@
 - Times are rounded to microseconds, and distances to millimeters. The lane goes by the rounded offset.
 - Rows and rejections keep the order of the detections. A row has its frame and label as they were
   given, less any spaces around them.
+- A rejection is one line, and gives its frame as a JSON string. Control characters and direction marks
+  are escaped there, so it reads back exactly.
 - A box may stick out of the frame, but one with `left > right` or `top > bottom` is invalid. So is an
   empty `frame`, a CSV without its header, and a log without rows.
 - One invalid row stops the run before anything is printed, and the message gives its line.

@@ -1,7 +1,6 @@
 // Writes a CSV row for each detection that's placed, and a line for each that's rejected.
 import csv
 import json
-import printf
 import ./survey { Detection, Place, Rejection, Survey }
 
 pub data Report { csv: Text, rejections: Text }
@@ -24,9 +23,26 @@ fn row(detection: Detection, place: Place) -> List<Text> {
   ]
 }
 
-// The frame is quoted so that its name can't start a new line, or act on a terminal.
+// JSON's escapes are in UTF-16, which needs two units for a character above U+FFFF.
+fn json_escape(char: Char) -> Text {
+  code = Int(char)
+  if code <= 0xffff { return "\\u{code.hex(4)}" }
+  above = code - 0x10000
+  "\\u{(0xd800 + above / 0x400).hex(4)}\\u{(0xdc00 + above % 0x400).hex(4)}"
+}
+
+// A JSON string, which names the frame exactly but can't start a new line, or act on a terminal.
+fn quote_frame(frame: Str) -> Text {
+  var quoted = ""
+  for char in json.quote(frame).chars {
+    if char.is_unsafe_to_print() { quoted.add(json_escape(char)) } else { quoted.push_char(char) }
+  }
+
+  quoted
+}
+
 fn rejection_line(detection: Detection, rejection: Rejection) -> Text {
-  frame = printf.replace_control_chars(json.quote(detection.frame))
+  frame = quote_frame(detection.frame)
   pixel = detection.box.bottom_center()
   "rejected: frame {frame}, pixel ({pixel.x}, {pixel.y}): {rejection.reason}\n"
 }

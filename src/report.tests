@@ -29,6 +29,22 @@ test "a frame's name is kept exactly, and can't break a row or a line" {
     == [`rejected: frame "-1,\"a\"\nb", pixel (960, 0): at or above the horizon`]
 }
 
+test "a rejection escapes what a terminal would act on, and doesn't lose it" {
+  frames = ["a\u{7f}", "a\u{85}", "a\u{200e}", "é\u{10fe80}"]
+  report = build(level_survey(), frames.map(frame => pothole(frame, 5, 960.0, 0.0)))
+  expect report.rejections.lines() == [
+    `rejected: frame "a\u007f", pixel (960, 0): at or above the horizon`,
+    `rejected: frame "a\u0085", pixel (960, 0): at or above the horizon`,
+    `rejected: frame "a\u200e", pixel (960, 0): at or above the horizon`,
+    `rejected: frame "é\udbff\ude80", pixel (960, 0): at or above the horizon`,
+  ]
+}
+
+test "a quoted frame reads back exactly, and is safe to show" (frame: Text) {
+  expect json.decode<Text>(quote_frame(frame)) == frame
+  expect not quote_frame(frame).chars.any(char => char.is_unsafe_to_print())
+}
+
 data Sighting { frame: Text, is_in_sky: Bool, is_after_log: Bool }
 
 test "each detection is reported once and in order, whatever its frame is called" (
