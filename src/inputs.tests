@@ -3,6 +3,7 @@ const calibration = `
    "focal_length_px": 1000, "principal_point_px": {"x": 960, "y": 540}}
   `
 
+const blank = ascii_set(" \t")
 const header = "frame,time_s,left,top,right,bottom\n"
 
 test "a calibration is read" {
@@ -82,4 +83,62 @@ test "only a file with the right header means that there are no defects" {
 test "every time and chainage in range can be converted" (seconds: Seconds, meters: Meters) {
   expect (F64(to_microseconds(seconds)) / 1e6 - seconds).abs() <= 1e-6 + seconds.abs() * 1e-15
   expect (F64(to_millimeters(meters)) / 1e3 - meters).abs() <= 0.000501
+}
+
+type Quarters = Int where -8000 <= it <= 8000
+type Extent = Int where 0 <= it <= 8000
+
+data Drawn {
+  frame: Text,
+  label: Text,
+  time_ms: i32,
+  left: Quarters,
+  top: Quarters,
+  width: Extent,
+  height: Extent,
+}
+
+fn Drawn.detection(self) -> Detection {
+  box = PixelBox {
+    left: F64(@left) / 4.0,
+    top: F64(@top) / 4.0,
+    right: F64(@left + @width) / 4.0,
+    bottom: F64(@top + @height) / 4.0,
+  }
+
+  Detection { frame: @frame, time: Int(@time_ms) * 1000, box, label: @label }
+}
+
+test "each row becomes one detection, in order, whatever its frame and label are" (
+  drawn: List<Drawn>,
+) {
+  detections = drawn.map(row => row.detection())
+  var file = csv.Writer.for_programs(',')
+  file.write_row(["frame", "bottom", "label", "left", "score", "time_s", "right", "top"])
+  for detection in detections {
+    Detection { frame, time, box, label } = detection
+    file.write_row([
+      frame,
+      "{box.bottom}",
+      label,
+      "{box.left}",
+      "0.9",
+      "{F64(time) / 1e6}",
+      "{box.right}",
+      "{box.top}",
+    ])
+  }
+
+  text = file.take_text()
+  trimmed = detections.map(detection => Detection {
+    ..detection,
+    frame: detection.frame.trim_chars(blank),
+    label: detection.label.trim_chars(blank),
+  })
+
+  if trimmed.any(detection => detection.frame.is_empty()) {
+    expect parse_detections(text) fails Invalid { .. }
+  } else {
+    expect parse_detections(text) == trimmed
+  }
 }

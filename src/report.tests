@@ -45,24 +45,62 @@ test "a quoted frame reads back exactly, and is safe to show" (frame: Text) {
   expect not quote_frame(frame).chars.any(char => char.is_unsafe_to_print())
 }
 
-data Sighting { frame: Text, is_in_sky: Bool, is_after_log: Bool }
+// Rows of the frame whose distances can be worked out by hand, with how wide a pixel is there.
+table Scanline | y: Int | ahead_m: Int? | pixel_mm: Int {
+  sky          | 100    | none          | 0
+  horizon      | 540    | none          | 0
+  far          | 555    | 100           | 100
+  middle       | 690    | 10            | 10
+  near         | 1040   | 3             | 3
+}
 
-test "each detection is reported once and in order, whatever its frame is called" (
+type Column = Int where 0 <= it < 1920
+type AroundTheLog = Int where -2 <= it <= 12
+
+data Sighting { frame: Text, label: Text, seconds: AroundTheLog, x: Column, scanline: Scanline }
+
+fn Sighting.detection(self) -> Detection {
+  Detection { ..pothole(@frame, @seconds, F64(@x), F64(@scanline.y)), label: @label }
+}
+
+// Returns the frame that a rejection names, and the rest of its line.
+fn read_rejection(line: Str) -> (Text, Text) {
+  rest = line.strip_prefix("rejected: frame ") else panic("not a rejection: {line}")
+  end = (rest.find_last('"') else panic("no frame: {line}")) + 1
+  (json.decode<Text>(rest[..end]), copy rest[end..])
+}
+
+test "each detection is reported once and in order, with its own frame, place, label or reason" (
   sightings: List<Sighting>,
 ) {
-  report = build(
-    level_survey(),
-    sightings.map(sighting => {
-      seconds = if sighting.is_after_log { 11 } else { 5 }
-      pothole(sighting.frame, seconds, 960.0, if sighting.is_in_sky { 100.0 } else { 690.0 })
-    }),
-  )
+  var rows = List<List<Text>>(), rejections = List<(Text, Text)>()
+  for sighting in sightings {
+    Sighting { frame, label, seconds, x, scanline } = sighting
+    pixel = ", pixel ({x}, {scanline.y})"
+    if scanline.ahead_m is none {
+      rejections.push((frame, "{pixel}: at or above the horizon"))
+    } else if seconds < 0 or seconds > 10 {
+      rejections.push((frame, "{pixel}: its time is outside the log"))
+    } else if scanline.ahead_m is some(ahead_m) {
+      offset = 1800 + (x - 960) * scanline.pixel_mm
+      lane = match offset {
+        0..=3599 => "1"
+        3600..=6599 => "2"
+        else => "shoulder"
+      }
 
-  placed = sightings.filter(sighting => not sighting.is_in_sky and not sighting.is_after_log)
-  expect csv.rows(report.csv, ',')[1..].map(cells => cells[3])
-    == placed.map(sighting => sighting.frame)
+      rows.push([
+        "{1000 + 20 * seconds + ahead_m}.000",
+        "{offset}",
+        lane,
+        frame,
+        "{ahead_m}.000",
+        label,
+      ])
+    }
+  }
 
-  rejected = sightings.filter(sighting => sighting.is_in_sky or sighting.is_after_log)
-  expect report.rejections.lines().map(line => line.ends_with("horizon"))
-    == rejected.map(sighting => sighting.is_in_sky)
+  report = build(level_survey(), sightings.map(sighting => sighting.detection()))
+  expect csv.rows(report.csv, ',')[1..] == rows
+  expect report.rejections.lines().map(line => read_rejection(line)) == rejections
 }
