@@ -1,4 +1,6 @@
 // Writes a CSV row for each detection that's placed, and a line for each that's rejected.
+part report_spec
+
 import csv
 import json
 import ./survey { Detection, Place, Rejection, Survey }
@@ -8,6 +10,8 @@ pub data Report { csv: Text, rejections: Text }
 type Meters = Decimal(3)
 
 fn row(detection: Detection, place: Place) -> List<Text> {
+  claim csv.format_row(result, result.size, ',') == row_text(detection, place)
+
   lane = match place.lane {
     :numbered(number) => "{number}"
     :shoulder => "shoulder"
@@ -33,6 +37,8 @@ fn json_escape(char: Char) -> Text {
 
 // A JSON string, which names the frame exactly but can't start a new line, or act on a terminal.
 fn quote_frame(frame: Str) -> Text {
+  claim not result.has('\n')
+
   var quoted = ""
   for char in json.quote(frame).chars {
     if char.is_unsafe_to_print() { quoted.add(json_escape(char)) } else { quoted.push_char(char) }
@@ -42,16 +48,28 @@ fn quote_frame(frame: Str) -> Text {
 }
 
 fn rejection_line(detection: Detection, rejection: Rejection) -> Text {
+  claim result.bytes == rejection_text(detection, rejection)
+
   frame = quote_frame(detection.frame)
   pixel = detection.box.bottom_center()
   "rejected: frame {frame}, pixel ({pixel.x}, {pixel.y}): {rejection.reason}\n"
 }
 
 pub fn build(survey: Survey, detections: [Detection]) -> Report {
+  claim result.csv.bytes == expected_csv(survey, detections)
+  claim result.rejections.bytes == expected_rejections(survey, detections)
+
   // for_people would alter some frames' names, and quote every row that has a negative offset.
   var rows = csv.Writer.for_programs(',', line_ending: :lf), rejections = ""
   rows.write_row(["chainage_m", "offset_mm", "lane", "frame", "ahead_m", "label"])
-  for detection in detections {
+  for at, detection in detections {
+    invariant not rows.escapes_formulas()
+      and rows.separator_byte() == ','
+      and rows.row_ending() == :lf
+      and rows.is_between_rows()
+    invariant rows.pending_text() == expected_csv(survey, detections[..at])
+    invariant rejections.bytes == expected_rejections(survey, detections[..at])
+
     match survey.locate(detection) {
       :placed(place) => rows.write_row(row(detection, place))
       :rejected(rejection) => rejections.add(rejection_line(detection, rejection))

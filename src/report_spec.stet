@@ -1,0 +1,65 @@
+// What the report has to say, byte for byte. Only claims use this.
+part of report
+
+// The header, and then each detection's row, in order.
+pub spec fn expected_csv(survey: Survey, detections: [Detection]) -> [u8] {
+  "chainage_m,offset_mm,lane,frame,ahead_m,label\n"
+    + detections.flat_map(detection => expected_row(survey, detection))
+}
+
+pub spec fn expected_rejections(survey: Survey, detections: [Detection]) -> [u8] {
+  detections.flat_map(detection => expected_rejection(survey, detection))
+}
+
+// No defect goes missing, and none is both sent to a repair gang and rejected.
+pub proof fn is_reported_once(survey: Survey, detection: Detection) {
+  claim expected_row(survey, detection).is_empty()
+    != expected_rejection(survey, detection).is_empty()
+}
+
+spec fn expected_row(survey: Survey, detection: Detection) -> [u8] {
+  :placed(place) = survey.locate(detection) else return []
+  row_text(detection, place) + "\n"
+}
+
+spec fn expected_rejection(survey: Survey, detection: Detection) -> [u8] {
+  :rejected(rejection) = survey.locate(detection) else return []
+  rejection_text(detection, rejection)
+}
+
+spec fn cell(text: [u8]) -> [u8] { csv.format_cell(text, false, ',') }
+
+spec fn row_text(detection: Detection, place: Place) -> [u8] {
+  chainage = cell(fixed_point_text(place.chainage_mm, 3))
+  offset = cell(signed_decimal(place.offset_mm))
+  lane = cell(if place.lane is :numbered(number) { signed_decimal(number) } else { "shoulder" })
+  ahead = cell(fixed_point_text(place.ahead_mm, 3))
+  chainage
+    + ","
+    + offset
+    + ","
+    + lane
+    + ","
+    + cell(detection.frame)
+    + ","
+    + ahead
+    + ","
+    + cell(detection.label)
+}
+
+// A spec can only call code that may run out of memory through an optional, which is then none.
+fn known_quote(frame: Str) -> Text? { quote_frame(frame) }
+fn known_digits(number: F64) -> Text? { "{number}" }
+
+spec fn rejection_text(detection: Detection, rejection: Rejection) -> [u8] {
+  frame = known_quote(detection.frame) else ""
+  pixel = detection.box.bottom_center()
+  x = known_digits(pixel.x) else ""
+  y = known_digits(pixel.y) else ""
+  reason: [u8] = match rejection {
+    :horizon => "at or above the horizon"
+    :outside_log => "its time is outside the log"
+  }
+
+  "rejected: frame " + frame + ", pixel (" + x + ", " + y + "): " + reason + "\n"
+}
