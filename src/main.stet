@@ -62,6 +62,11 @@ fn load_survey(options: Options) -> Survey {
       and result.lane_widths == options.lane_widths
   }
 
+  claim if succeeds {
+    any inputs.parse_calibration(_) returned given { identical(result.camera.calibration, given) }
+      and any inputs.parse_log(_) returned logged { result.track.fixes == logged.fixes }
+  }
+
   calibration = load(options.camera, inputs.parse_calibration)
   track = load(options.log, inputs.parse_log)
   facing = options.facing
@@ -80,9 +85,15 @@ fn load_survey(options: Options) -> Survey {
   }
 }
 
+spec fn printed_errors() -> [u8] { Stderr.write.calls.flat_map(call => call.args.bytes) }
+
 // Rejections are output too, so losing one is a failure. They come first, since a reader that
 // closes standard output ends the program.
 fn print(findings: Report) {
+  claim if succeeds { io.printed() == findings.csv.bytes }
+  claim if succeeds { printed_errors() == findings.rejections.bytes }
+  claim if Stderr.write returned :failed(_) { fails }
+
   if not findings.rejections.is_empty() and Stderr.write(findings.rejections) is :failed(_) {
     fail Failure { problem: :output_lost, message: "the rejections are incomplete" }
   }
@@ -93,6 +104,16 @@ fn print(findings: Report) {
 }
 
 fn run(options: Options) {
+  // What's printed is the report on all the detections that were read, and nothing else.
+  claim if succeeds {
+    any load_survey(_) returned survey {
+      any inputs.parse_detections(_) returned found {
+        io.printed() == report.expected_csv(survey, found)
+          and printed_errors() == report.expected_rejections(survey, found)
+      }
+    }
+  }
+
   setup = load_survey(options)
   detections = load(options.detections.file(), inputs.parse_detections)
   print(report.build(setup, detections))
