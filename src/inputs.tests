@@ -29,6 +29,27 @@ test "a calibration that's impossible or misspelled is refused" {
   expect parse_calibration(calibration.replace("pitch_down", "pitch")) fails Invalid { .. }
 }
 
+test "an unknown name in a calibration is refused, even if nothing is missing" {
+  with_yaw = calibration.replace(`"height_mm"`, `"yaw_deg": 2, "height_mm"`)
+  expect parse_calibration(with_yaw) fails Invalid { .. }
+}
+
+test "each number in a calibration may be at its limit, and not past it" {
+  (usual, at_limit, past_limit) = each(
+    ("1500", "1e6", "1000000.1"),
+    ("8.5", "90", "90.1"),
+    ("8.5", "-90", "-90.1"),
+    ("-1", "180", "180.1"),
+    ("-1", "-180", "-180.1"),
+    ("1000", "1", "0.9"),
+    ("1000", "1e9", "1000000001"),
+    ("960", "1e9", "1000000001"),
+    ("540", "-1e9", "-1000000001"),
+  )
+  expect parse_calibration(calibration.replace(usual, at_limit)) succeeds
+  expect parse_calibration(calibration.replace(usual, past_limit)) fails Invalid { .. }
+}
+
 test "a log is rounded to microseconds and millimeters" {
   log =
     "chainage_m, speed, time_s\r\n-1.0006, 9, 0.03333333333333333\r\n1e9, 9, 1799308800.000001\r\n"
@@ -71,6 +92,18 @@ test "a detection needs a frame, and a box that isn't inside out" {
   expect parse_detections("{header}a,1,{each("3,2,1,4", "1,4,3,2")}\n") fails Invalid {
     message: "line 2: a box needs left <= right and top <= bottom",
   }
+}
+
+test "a box may be a point, or reach the limit of a pixel, and no further" {
+  expect parse_detections("{header}a,1,{each("5,6,5,6", "-1e9,-1e9,1e9,1e9")}\n").size == 1
+  expect parse_detections(
+    "{header}a,1,{each("-2e9,0,0,0", "0,0,0,2e9", "0,0,NaN,0")}\n"
+  ) fails Invalid { .. }
+}
+
+test "a malformed row is refused, and isn't skipped or run into the next" {
+  malformed = each("a,1,1,2,3", "a,1,1,2,3,4,5", "\"a,1,1,2,3,4", ",,,,,")
+  expect parse_detections("{header}{malformed}\nb,1,1,2,3,4\n") fails Invalid { .. }
 }
 
 test "only a file with the right header means that there are no defects" {
