@@ -40,20 +40,38 @@ option or a file that can't be read, and 3 if output was lost.
 
 ## What's proved, and what's only tested
 Proved:
-- A detection whose line of sight is level or points up is rejected, and never placed. Working out
-  that line from the box, the pitch and the roll is only tested.
+- A pixel at or above the horizon that the calibration gives is rejected, and never placed. One that's
+  more than 1.01e-9 radians below it is placed, if its time is in the log.
+- The pixel is the bottom center of the box. Its line of sight is within 1e-12 of what plain
+  trigonometry gives, and the defect is within half a millimeter of where that line meets the road,
+  both ahead and across. Near the horizon, a hair more is allowed for rounding.
 - Chainage taken from the log between two timestamps lies between their chainages, and is within half
   a millimeter of where a steady speed would put it. There's one for every time that the log covers,
   and for no other.
 - An offset is in exactly one lane, by the lane widths, or else it's outside them all and is on the
   shoulder.
 - A defect's chainage is the camera's, moved by the distance ahead in the direction that the camera
-  faces. Its lane is the one that its offset is in.
+  faces. That's `--facing` if you give it, and otherwise the one way that the log moves. Its offset is
+  the camera's plus the distance across, and its lane is the one that its offset is in.
+- A run that succeeds prints each detection that it read exactly once, in order: as a row with its own
+  place, frame and label, or as a rejection with its own frame, pixel and reason. A rejection's frame
+  can't start a new line.
+- Locating a detection never crashes.
+
+The proofs start from the values that were read, and end where the text is handed to the system. They
+take the formulas in `Calibration.road_axes` and `Calibration.true_sight_line` as the meaning of a
+calibration.
+
+Checked at run time:
+- The camera's rotation agrees with those formulas. The prover can't follow a sine, so each run checks
+  that once, and would stop before it printed anything. The first two proofs rest on that check.
+- The numbers that you supply are in range, as they're read.
 
 Only tested:
-- The projection, against plain trigonometry, including pixels exactly on the horizon.
-- Reading the files, and printing each detection once, as a row or as a rejection.
+- That those formulas are right and that check passes, by photographing known points and the horizon
+  with many cameras.
+- Reading the options and the files, including that each row becomes one detection, and the exit codes.
+- That a rejection's frame reads back exactly from its escapes, and how its pixel is written.
+- The example above, as it's written here.
 - The whole program, on a simulated ten-hour survey of a million detections. That takes about a second
   and 250 MB.
-
-The ranges of the numbers that you supply are checked at run time, as they're read.
