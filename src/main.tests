@@ -102,6 +102,14 @@ test "invalid input is named, and nothing is printed for the rows before it" wit
   })
 }
 
+test "a row that isn't UTF-8 is named by its line" with scenarios {
+  with_tool(() => {
+    latin1_e_acute: [u8; 1] = [0xe9]
+    write_file("found.csv", concat([detections, "9,1,5,5,6,6,pel", latin1_e_acute, "e\n"]))
+    expect run_command("{setup} found.csv") == failure(1, "found.csv: line 3: the text isn't UTF-8")
+  })
+}
+
 test "a missing file or a wrong option exits with 2" with scenarios {
   with_tool(() => {
     expect run_command("{setup} lost.csv") == failure(2, "lost.csv: no such file or folder")
