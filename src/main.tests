@@ -151,6 +151,39 @@ test "a damaged file is read or refused, and never causes a crash" (
   })
 }
 
+// The rows around the damaged one are so far from it in time that they stay in order.
+table CsvFile | path: Str   | header: Str                                | rest_of_row: Str {
+  log         | "log.csv"   | "time_s,chainage_m"                        | ",1000"
+  detections  | "found.csv" | "time_s,frame,left,top,right,bottom,label" | ",7,1,2,3,690,crack"
+}
+
+type FewRows = Int where 0 <= it <= 5
+
+// An LF would turn one row into two.
+type ByteInRow = u8 where it != '\n'
+
+test "whatever is wrong with a row, the message gives its line" (
+  file: CsvFile,
+  rows_before: FewRows,
+  uses_crlf: Bool,
+  position: u16,
+  new_byte: ByteInRow,
+) with scenarios {
+  ending = if uses_crlf { "\r\n" } else { "\n" }
+  var before = "{file.header}{ending}{ending}"
+  for row in 0..rows_before { before.add("{row - 1000}{file.rest_of_row}{ending}") }
+  damaged = damage("50{file.rest_of_row}", position, new_byte)
+  after = "{ending}1000{file.rest_of_row}{ending}"
+
+  with_tool(() => {
+    write_file(file.path, concat([before, damaged, after]))
+    outcome = run_command("{setup} --facing increasing found.csv")
+    if outcome.exit_code != 0 {
+      expect [":", " ", "\n"].any(end => outcome.stderr.contains("line {rows_before + 3}{end}"))
+    }
+  })
+}
+
 test "a reader that goes away ends the tool with 141" with scenarios {
   with_tool(() => {
     process = start_command("{setup} found.csv")
