@@ -7,6 +7,14 @@ import ./survey { Detection, PixelBox }
 
 pub data Invalid { message: Text }
 
+pub fn to_text(bytes: [u8]) -> Str {
+  bytes.utf8() else {
+    at = bytes.find_invalid_utf8() else panic("the bytes aren't UTF-8")
+    line = bytes[..at].count(byte => byte == '\n') + 1
+    fail Invalid { message: "line {line}: the text isn't UTF-8" }
+  }
+}
+
 pub fn parse_calibration(text: Str) -> Calibration {
   json.decode_strict<Calibration>(text) catch e { fail Invalid { message: "{e}" } }
 }

@@ -50,8 +50,7 @@ fn load<T: Owned>(file: cli.File?, parse: fn(Str) -> T fails inputs.Invalid) -> 
     fail Failure { problem: :unreadable, message: e.unquoted() }
   }
 
-  text = bytes.utf8() else fail invalid_input(name, "the text isn't UTF-8")
-  parse(text) catch e { fail invalid_input(name, e.message) }
+  parse(inputs.to_text(bytes)) catch e { fail invalid_input(name, e.message) }
 }
 
 fn load_survey(options: Options) -> Survey {

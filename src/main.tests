@@ -94,7 +94,7 @@ test "invalid input is named, and nothing is printed for the rows before it" wit
 
     not_utf8: [u8; 1] = [0xff]
     write_file("log.csv", not_utf8)
-    expect run_command("{setup} found.csv") == failure(1, "log.csv: the text isn't UTF-8")
+    expect run_command("{setup} found.csv") == failure(1, "log.csv: line 1: the text isn't UTF-8")
 
     write_file("camera.json", calibration.replace("1500", "-1500"))
     expect run_command("{setup} found.csv")
