@@ -113,6 +113,13 @@ test "only a file with the right header means that there are no defects" {
   }
 }
 
+test "unknown columns are ignored, even if two have the same name" {
+  expect parse_detections("id,id,{header}3,8,a,1,1,2,3,4\n")
+    == parse_detections("{header}a,1,1,2,3,4\n")
+  expect parse_log("time_s,unit,chainage_m, unit\n1,s,20,m\n").fixes
+    == [Fix { time: 1_000_000, chainage: 20_000 }]
+}
+
 test "every time and chainage in range can be converted" (seconds: Seconds, meters: Meters) {
   expect (F64(to_microseconds(seconds)) / 1e6 - seconds).abs() <= 1e-6 + seconds.abs() * 1e-15
   expect (F64(to_millimeters(meters)) / 1e3 - meters).abs() <= 0.000501
