@@ -182,3 +182,50 @@ test "each row becomes one detection, in order, whatever its frame and label are
     expect parse_detections(text) == trimmed
   }
 }
+
+// Most drawn names would differ, so some come from a short list.
+type ExtraName = id | spaced_id | blank | other(Text)
+
+data ExtraColumn { name: ExtraName, position: u8, cell: Text }
+
+fn ExtraColumn.heading(self) -> Text {
+  match @name {
+    :id => "id"
+    :spaced_id => " id "
+    :blank => ""
+    :other(name) => "x{name}"  // No column that's read starts with x.
+  }
+}
+
+// Writes a header and one row as a CSV, with the extra columns among theirs.
+fn with_extras(names: Str, cells: Str, extras: [ExtraColumn]) -> Text {
+  var headings = copy csv.rows(names, ',')[0], row = copy csv.rows(cells, ',')[0]
+  for extra in extras {
+    at = Int(extra.position) % (row.size + 1)
+    headings.insert(at, extra.heading())
+    row.insert(at, extra.cell)
+  }
+
+  var file = csv.Writer.for_programs(',')
+  file.write_row(headings)
+  file.write_row(row)
+  file.take_text()
+}
+
+test "no unknown columns change what's read, whatever they're named or hold" (
+  extras: List<ExtraColumn>,
+) {
+  expect parse_log(with_extras("time_s,chainage_m", "1,20", extras)).fixes
+    == [Fix { time: 1_000_000, chainage: 20_000 }]
+
+  box = PixelBox { left: 2.0, top: 3.0, right: 4.0, bottom: 5.0 }
+  expect parse_detections(with_extras("label,{header}", "crack,a,1,2,3,4,5", extras))
+    == [Detection { frame: "a", time: 1_000_000, box, label: "crack" }]
+}
+
+test "a column that's read may not come twice, since either could be the right one" {
+  space = each("", " ")
+  name = each("frame", "time_s", "left", "top", "right", "bottom", "label")
+  expect parse_detections("{space}{name},label,{header}1,1,1,1,1,1,1,1\n") fails Invalid { .. }
+  expect parse_log("time_s,chainage_m,{space}chainage_m\n1,2,3\n") fails Invalid { .. }
+}
