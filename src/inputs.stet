@@ -1,6 +1,7 @@
 // Reads the three input files, and checks each number's range as it comes in.
 import csv
 import json
+import system
 import ./camera { Calibration, Coordinate }
 import ./chainage { Fix, Microseconds, Millimeters, Track }
 import ./survey { Detection, PixelBox }
@@ -35,6 +36,35 @@ fn to_millimeters(meters: Meters) -> Millimeters {
   (RoundedMeters.from_float(meters, :half_even) else panic("Meters is in range")).units
 }
 
+// Returns the header's names and where it ends, or none if it's missing or malformed.
+fn read_header(text: Str) -> (List<Text>, Int)? {
+  var reader = csv.line_reader(','), size = 0
+  reader.max_row_bytes = system.no_limit
+  for line in text.split_inclusive('\n') {
+    size += line.size
+    match reader.add_line(line) {
+      :row => return (reader.row.map(name => Text(name.trim())), size)
+      :need_input => {}
+      :invalid(_) => return none
+    }
+  }
+
+  none
+}
+
+// csv.named_reader refuses any name that's repeated, except an empty one. So if the header repeats
+// a name, this returns the text with its unknown names erased, and each row on its old line.
+fn erase_unknown_names<Row: csv.Csv>(text: Str) -> Text? {
+  (names, header_size) = try read_header(text)
+  if Set.of(names).size == names.size { return none }
+
+  known = csv.column_names<Row>()
+  var header = csv.Writer.for_programs(',', line_ending: :lf)
+  header.write_row(names.map(name => if known.has(name) { name } else { "" }))
+  padding = "\n".repeat(text[..header_size].lines().size - 1)
+  padding + header.take_text() + text[header_size..]
+}
+
 // Passes on each row after the header, with its line number. Other columns are ignored.
 fn for_each_row<Row: csv.Csv + Owned>(
   text: Str,
@@ -42,7 +72,8 @@ fn for_each_row<Row: csv.Csv + Owned>(
   handle: fn(Row, Int) fails Invalid,
 ) {
   {
-    var reader = csv.named_reader(text, ',')
+    erased = erase_unknown_names<Row>(text)
+    var reader = csv.named_reader(erased else text, ',')
     reader.rename_columns(name => name.trim())
 
     // Otherwise an empty file, or the wrong one, could pass for a road with no defects.

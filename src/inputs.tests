@@ -229,3 +229,15 @@ test "a column that's read may not come twice, since either could be the right o
   expect parse_detections("{space}{name},label,{header}1,1,1,1,1,1,1,1\n") fails Invalid { .. }
   expect parse_log("time_s,chainage_m,{space}chainage_m\n1,2,3\n") fails Invalid { .. }
 }
+
+test "a row keeps its line, whatever unknown columns there are" (
+  extras: List<ExtraColumn>,
+  starts_with_blank_line: Bool,
+) {
+  blank_line = if starts_with_blank_line { "\u{feff}\r\n" } else { "" }
+  valid = blank_line + with_extras("time_s,chainage_m", "1,20", extras)
+  line = valid.count("\n") + 1
+  expect parse_log("{valid}x\n") fails Invalid {
+    message: "a row has a different number of cells than the header, on line {line}",
+  }
+}
