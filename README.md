@@ -55,7 +55,7 @@ Proved:
   the camera's plus the distance across, and its lane is the one that its offset is in.
 - A run that succeeds prints each detection that it read exactly once, in order: as a row with its own
   place, frame and label, or as a rejection with its own frame, pixel and reason. A rejection's frame
-  can't start a new line.
+  has no line feed or carriage return in it.
 - Locating a detection never crashes.
 
 The proofs start from the values that were read, and end where the text is handed to the system. They
@@ -71,7 +71,8 @@ Only tested:
 - That those formulas are right and that check passes, by photographing known points and the horizon
   with many cameras.
 - Reading the options and the files, including that each row becomes one detection, and the exit codes.
-- That a rejection's frame reads back exactly from its escapes, and how its pixel is written.
+- That a rejection's frame reads back exactly from its escapes, that other control characters and line
+  separators are escaped too, and how its pixel is written.
 - The example above, as it's written here.
 - The whole program, on a simulated ten-hour survey of a million detections. That takes about a second
   and 250 MB.

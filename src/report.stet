@@ -37,7 +37,7 @@ fn json_escape(char: Char) -> Text {
 
 // A JSON string, which names the frame exactly but can't start a new line, or act on a terminal.
 fn quote_frame(frame: Str) -> Text {
-  claim not result.has('\n')
+  claim not result.has('\n') and not result.has('\r')
 
   var quoted = ""
   for char in json.quote(frame).chars {
