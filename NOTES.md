@@ -1,6 +1,19 @@
 # Notes
 
 ## Open questions about the spec
+- **Should a CSV whose last line has no line ending be refused?** It's accepted, since CSV allows it.
+  But a logger that loses power can leave `3,120` for `3,12000`, and defects after the row before are
+  then kilometers off, with no warning if chainage is falling or `--facing` is given. Refusing it would
+  catch that, and would also refuse some files that are whole.
+- **Should `--facing` be required, or a run refused if the van turns around?** A log can't tell backing
+  up from driving the other way. So without `--facing`, a van that only backs up has its defects put
+  behind it, and with `--facing`, so does a van after it turns around. Each is off by twice `ahead_m`,
+  with no warning.
+- **Will the rows be opened in a spreadsheet?** Frames and labels are written exactly, for programs, so
+  a spreadsheet would run one that starts with `=` as a formula, and a terminal would act on control
+  characters. Escaping them would stop that, but some frames would no longer match the detector's.
+- **Should a repeated option be refused?** Except for `--lane`, the last one wins, as in most tools. So
+  `--log a.csv --log b.csv` doesn't join two logs, and gives no warning that a.csv wasn't read.
 - **Which line is "the lane line", and where is the camera across the road?** The spec gives neither.
   It's the left edge of lane 1, lanes count up to the right, and the user gives the camera's offset
   from it. That offset holds for the whole run, so a lane change needs a run of its own.
@@ -29,6 +42,7 @@
   chainage may be negative.
 - `--facing` always wins over the log, with no warning. If the log moves only the other way, the van
   was backing up, and a defect is still in front of the camera.
+- The roll is about the camera's own line of sight, after it's pitched.
 - A gap in the log is interpolated across, however long it is.
 - Times are rounded to microseconds, and distances to millimeters. The lane goes by the rounded offset.
 - Rows and rejections keep the order of the detections. A row has its frame and label as they were
@@ -38,7 +52,8 @@
 - A box may stick out of the frame, but one with `left > right` or `top > bottom` is invalid. So is an
   empty `frame`, a CSV without its header, and a log without rows.
 - One invalid row stops the run before anything is printed, and the message gives its line.
-- Unknown CSV columns are ignored, but an unknown name in the calibration is invalid.
+- Unknown CSV columns are ignored, even if they share a name, but a column that's read may not come
+  twice. An unknown name in the calibration is invalid.
 - Pitch is within ±90° and roll within ±180°. To keep the arithmetic in range, height is above 0 and at
   most 1 km, focal length is from 1 to 1e9, pixels are within ±1e9, chainage and the camera's offset
   are within ±1e9 m, and times are within ±4e12 s.

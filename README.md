@@ -24,7 +24,7 @@ camera, and the smaller it is, the more you can trust the row. The road is taken
 flat, with the camera pointing along it, and the lens to have no distortion.
 
 ## What you supply
-There's an example of each file in sample/. Pixels count from the top left of the frame.
+The files are UTF-8, and sample/ has an example of each. Pixels count from the top left of the frame.
 
 | Argument | What it is |
 |-|-|
@@ -36,7 +36,8 @@ There's an example of each file in sample/. Pixels count from the top left of th
 | `DETECTIONS` | A CSV with the columns `frame`, `time_s` (on the log's clock), `left`, `top`, `right`, `bottom`, and optionally `label`. `-` reads standard input. |
 
 The exit code is 0 even if some detections were rejected. It's 1 for invalid input, 2 for a wrong
-option or a file that can't be read, and 3 if output was lost.
+option or a file that can't be read, and 3 if output was lost. If the reader of the rows stops early, as
+`head` does, it's 141.
 
 ## What's proved, and what's only tested
 Proved:
@@ -70,7 +71,8 @@ Checked at run time:
 Only tested:
 - That those formulas are right and that check passes, by photographing known points and the horizon
   with many cameras.
-- Reading the options and the files, including that each row becomes one detection, and the exit codes.
+- Reading the options and the files: that valid ones are accepted, that each row becomes one detection,
+  and that an invalid row is named by its line. Also the exit codes.
 - That a rejection's frame reads back exactly from its escapes, that other control characters and line
   separators are escaped too, and how its pixel is written.
 - The example above, as it's written here.
