@@ -110,6 +110,41 @@ test "a row that isn't UTF-8 is named by its line" with scenarios {
   })
 }
 
+// This is 6 m straight ahead, at 2.5 s. Only a log needs a final line ending.
+const late_detection = "{detections_header}75,2.5,940,770,980,790,pothole"
+
+fn cut_off(line: Int) -> CommandResult {
+  failure(
+    1,
+    "log.csv: line {line}: it has no line ending, so the log may be cut off. Delete that line, or end it if it's whole",
+  )
+}
+
+test "a log whose last line has no line ending is refused, even if it looks whole" with scenarios {
+  (text, line) = each(
+    ("time_s,chainage_m\n0,12042\n1,12028\n2,12014\n3,120", 5),
+    ("time_s,chainage_m\n0,11958\n1,11972\n2,11986\n3,120", 5),
+    ("time_s,chainage_m,satellites\n0,11958,9\n3,12000,9\n4,12014,9", 4),
+    ("time_s,chainage_m\r\n0,11958\r\n\r\n3,12000\r", 4),
+    ("time_s,chainage_m\n0,11958\n3,12000\n ", 4),
+  )
+  facing = each("", "--facing increasing")
+  with_tool(() => {
+    write_file("log.csv", text)
+    expect run_command("{setup} {facing} -", input: late_detection) == cut_off(line)
+    expect run_command("{setup} {facing} -", input: detections_header) == cut_off(line)
+  })
+}
+
+test "a log may end in empty lines, and the other files need no line ending" with scenarios {
+  with_tool(() => {
+    write_file("camera.json", calibration.trim())
+    write_file("log.csv", "time_s,chainage_m\r\n0,12042\r\n1,12028\r\n2,12014\r\n3,12000\r\n\r\n")
+    expect run_command("{setup} -", input: late_detection)
+      == CommandResult { stdout: "{header}12001.000,1800,1,75,6.000,pothole\n" }
+  })
+}
+
 test "a missing file or a wrong option exits with 2" with scenarios {
   with_tool(() => {
     expect run_command("{setup} lost.csv") == failure(2, "lost.csv: no such file or folder")
