@@ -186,6 +186,86 @@ test "a damaged file is read or refused, and never causes a crash" (
   })
 }
 
+// A log with a row for each second, from a van that drives one way.
+data DrawnLog {
+  start_m: i16,
+  steps_m: Steps,
+  facing: Facing,
+  layout: Layout,
+  uses_crlf: Bool,
+  is_double_spaced: Bool,
+}
+
+type Step = Int where 1 <= it <= 40
+type Steps = List<Step> where 1 <= it.size <= 4
+type Layout = chainage_last | time_last | note_last
+
+fn DrawnLog.sign(self) -> Int {
+  if @facing is :increasing { 1 } else { -1 }
+}
+
+fn DrawnLog.chainage_m(self, second: Int) -> Int { @start_m + @sign() * @steps_m[..second].sum() }
+
+// Returns the header and then each row, with their line endings.
+fn DrawnLog.lines(self) -> List<Text> {
+  ending = if @uses_crlf { "\r\n" } else { "\n" }
+  gap = if @is_double_spaced { ending } else { "" }
+  var lines: List<Text> = ["{@layout.line("time_s", "chainage_m")}{ending}"]
+  for second in 0..=@steps_m.size {
+    lines.push("{gap}{@layout.line("{second}.0", "{@chainage_m(second)}")}{ending}")
+  }
+
+  lines
+}
+
+// The note can be cut inside a character, or after a line ending that doesn't end its row.
+fn Layout.line(self, time: Str, chainage: Str) -> Text {
+  match self {
+    :chainage_last => "{time},{chainage}"
+    :time_last => "{chainage},{time}"
+    :note_last => "{time},{chainage},\"pel\u{e9}e\n9,9,\""
+  }
+}
+
+test "wherever a log is cut off, it's refused, or each chainage comes from its whole lines" (
+  drawn: DrawnLog,
+  bytes_lost: u8,
+  gives_facing: Bool,
+) with scenarios {
+  lines = drawn.lines()
+  text = lines.join("")
+  size = text.size - Int(bytes_lost) % (text.size + 1)
+  row_ends = List.filled_by(lines.size - 1, row => lines[..row + 2].join("").size)
+  whole_rows = row_ends.count(end => end <= size)
+
+  // A pothole is seen 10 m ahead every half second, and is placed if the whole rows cover its time.
+  var found = copy detections_header, expected = copy header
+  for frame in 0..=2 * drawn.steps_m.size {
+    found.add("{frame},{F64(frame) / 2.0},950,650,970,690,pothole\n")
+    (before, after) = (frame / 2, (frame + 1) / 2)
+    if after < whole_rows {
+      van = F64(drawn.chainage_m(before) + drawn.chainage_m(after)) / 2.0
+      expected.add("{(van + F64(10 * drawn.sign())).to_fixed(3)},1800,1,{frame},10.000,pothole\n")
+    }
+  }
+
+  facing = if gives_facing { "--facing {drawn.facing.name}" } else { "" }
+  with_tool(() => {
+    write_file("log.csv", text.bytes[..size])
+    outcome = run_command("{setup} {facing} -", input: found)
+    if outcome.exit_code == 0 {
+      expect outcome.stdout == expected
+    } else {
+      expect outcome.exit_code == 1 and outcome.stdout == ""
+      expect outcome.stderr.starts_with("locate-defects: log.csv: ")
+      expect outcome.stderr.count("\n") == 1
+
+      // A log that stops just after a row is as good as any, once it shows which way the van went.
+      expect whole_rows < 2 or not row_ends.has(size)
+    }
+  })
+}
+
 // The rows around the damaged one are so far from it in time that they stay in order.
 table CsvFile | path: Str   | header: Str                                | rest_of_row: Str {
   log         | "log.csv"   | "time_s,chainage_m"                        | ",1000"
