@@ -1,10 +1,6 @@
 # Notes
 
 ## Open questions about the spec
-- **Should a CSV whose last line has no line ending be refused?** It's accepted, since CSV allows it.
-  But a logger that loses power can leave `3,120` for `3,12000`, and defects after the row before are
-  then kilometers off, with no warning if chainage is falling or `--facing` is given. Refusing it would
-  catch that, and would also refuse some files that are whole.
 - **Should `--facing` be required, or a run refused if the van turns around?** A log can't tell backing
   up from driving the other way. So without `--facing`, a van that only backs up has its defects put
   behind it, and with `--facing`, so does a van after it turns around. Each is off by twice `ahead_m`,
@@ -31,6 +27,8 @@
    timestamps, and none is made up for a time that the log doesn't cover.
 4. A lateral offset is in exactly one lane, or on the shoulder, by the configured lane widths.
 5. A defect is reported where the camera saw it, whichever way along the road the van was driving.
+6. Wherever a valid log is cut off, the run is either refused, or every row that it prints has a
+   chainage taken only from whole lines of that log.
 
 ## Other rules that a user would notice
 - A lane includes its left edge, so an offset on a boundary is in the lane to its right. The right
@@ -52,6 +50,8 @@
 - A box may stick out of the frame, but one with `left > right` or `top > bottom` is invalid. So is an
   empty `frame`, a CSV without its header, and a log without rows.
 - One invalid row stops the run before anything is printed, and the message gives its line.
+- A log's missing line ending is reported before any other fault in it, except text that isn't UTF-8.
+  A last line of only spaces needs an ending too, and a CR alone isn't one.
 - Unknown CSV columns are ignored, even if they share a name, but a column that's read may not come
   twice. An unknown name in the calibration is invalid.
 - Pitch is within ±90° and roll within ±180°. To keep the arithmetic in range, height is above 0 and at

@@ -100,6 +100,14 @@ data LogRow { time_s: Seconds, chainage_m: Meters }
 LogRow is csv.Csv
 
 pub fn parse_log(text: Str) -> Track {
+  // A logger can stop in the middle of a number, and what's left of it still reads as one.
+  if not text.is_empty() and not text.ends_with("\n") {
+    line = text.count("\n") + 1
+    fail Invalid {
+      message: "line {line}: it has no line ending, so the log may be cut off. Delete that line, or end it if it's whole",
+    }
+  }
+
   var track = Track.new()
   for_each_row<LogRow>(text, [], (row, line) => {
     fix = Fix { time: to_microseconds(row.time_s), chainage: to_millimeters(row.chainage_m) }

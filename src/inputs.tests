@@ -66,6 +66,14 @@ test "a log needs rows, in order of time" {
   }
 }
 
+test "an empty log has no last line to blame" {
+  expect parse_log("") fails Invalid { message: "the header has no column named time_s" }
+}
+
+test "a log that's cut off after a line ending inside a quoted cell is refused" {
+  expect parse_log("time_s,chainage_m,note\n0,10,\n1,20,\"wet\n") fails Invalid { .. }
+}
+
 test "a number that's missing or out of range is refused" {
   expect parse_log("time_s,chainage_m\n0,{each("", "x", "NaN", "inf", "2e9")}\n") fails Invalid {
     ..,
