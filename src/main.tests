@@ -1,5 +1,5 @@
 // These tests run the real main on a simulated machine.
-import server/scenarios { CommandResult, run_command, start_command, write_file }
+import server/scenarios { CommandResult, remove_file, run_command, start_command, write_file }
 
 // The camera is level, so a pixel that's 150 below the center is 10 m ahead, where a pixel is 10 mm
 // wide.
@@ -152,6 +152,44 @@ test "a missing file or a wrong option exits with 2" with scenarios {
     expect run_command("{files} --camera-offset 0 found.csv").exit_code == 2
     expect run_command("{files} --lane 3600 found.csv").exit_code == 2
     expect run_command("--help").stdout.contains("--camera-offset")
+  })
+}
+
+test "an option that's given twice is refused, before any file is read" with scenarios {
+  (option, value, other_value) = each(
+    ("--camera", "camera.json", "missing.json"),
+    ("--log", "log.csv", "missing.csv"),
+    ("--camera-offset", "1800", "5450"),
+    ("--facing", "decreasing", "increasing"),
+  )
+  first = "{option}{each(" ", "=")}{value}"
+  second = "{option}{each(" ", "=")}{each(value, other_value)}"
+  others = "{setup} --facing decreasing".replace("{option} {value}", "")
+  refused = failure(2, "{option} was given twice (see --help)")
+
+  with_tool(() => {
+    expect run_command("{others} {first} found.csv").exit_code == 0
+    expect run_command("{others} {first} {second} found.csv") == refused
+    expect run_command("{second} {others} found.csv {first}") == refused
+
+    for file in InputFile.all { remove_file(file.path) }
+    expect run_command("{others} {first} {second} found.csv") == refused
+  })
+}
+
+test "a second file of detections is refused" with scenarios {
+  with_tool(() => {
+    expect run_command("{setup} found.csv {each("found.csv", "-", "-- found.csv")}")
+      == failure(2, "too many arguments for DETECTIONS: expected 1 (see --help)")
+  })
+}
+
+test "each --lane adds a lane, even one of the same width" with scenarios {
+  with_tool(() => {
+    write_file("log.csv", "time_s,chainage_m\n0,11958\n1,11972\n2,11986\n3,12000\n")
+    write_file("found.csv", "{detections_header}75,2.5,1940,770,1980,790,=crack\n")
+    expect run_command("{files} --lane 3650 --lane 3650 --camera-offset 1800 --lane 3650 found.csv")
+      == CommandResult { stdout: "{header}11999.000,7800,3,75,6.000,=crack\n" }
   })
 }
 
