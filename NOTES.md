@@ -8,8 +8,6 @@
 - **Will the rows be opened in a spreadsheet?** Frames and labels are written exactly, for programs, so
   a spreadsheet would run one that starts with `=` as a formula, and a terminal would act on control
   characters. Escaping them would stop that, but some frames would no longer match the detector's.
-- **Should a repeated option be refused?** Except for `--lane`, the last one wins, as in most tools. So
-  `--log a.csv --log b.csv` doesn't join two logs, and gives no warning that a.csv wasn't read.
 - **Which line is "the lane line", and where is the camera across the road?** The spec gives neither.
   It's the left edge of lane 1, lanes count up to the right, and the user gives the camera's offset
   from it. That offset holds for the whole run, so a lane change needs a run of its own.
@@ -29,6 +27,7 @@
 5. A defect is reported where the camera saw it, whichever way along the road the van was driving.
 6. Wherever a valid log is cut off, the run is either refused, or every row that it prints has a
    chainage taken only from whole lines of that log.
+7. No value that's given on the command line is silently dropped for another.
 
 ## Other rules that a user would notice
 - A lane includes its left edge, so an offset on a boundary is in the lane to its right. The right

@@ -35,6 +35,9 @@ The files are UTF-8, and sample/ has an example of each. Pixels count from the t
 | `--facing increasing` or `decreasing` | How chainage runs in front of the camera. Without it, the van is taken to drive forward, so give it if the van was backing up, or if the log moves both ways or not at all. If the van turned around, split the log there instead. |
 | `DETECTIONS` | A CSV with the columns `frame`, `time_s` (on the log's clock), `left`, `top`, `right`, `bottom`, and optionally `label`. `-` reads standard input. |
 
+Only `--lane` may be repeated. Any other option that's given twice is a wrong option, even with the same
+value, and no file is read.
+
 The log's last line has to have a line ending (LF or CRLF), even if it looks whole, since a logger that
 stops in the middle of `3,12000` can leave `3,120`. Otherwise the log is invalid, and the message gives
 the line: delete it, or end it if it's whole. Empty lines after the last row are fine. The calibration
@@ -79,6 +82,7 @@ Only tested:
   with many cameras.
 - Reading the options and the files: that valid ones are accepted, that each row becomes one detection,
   and that an invalid row is named by its line. Also the exit codes.
+- That an option that's given twice is refused, other than `--lane`.
 - That wherever a log is cut off, the run is refused, or takes its chainages only from whole lines.
 - That a rejection's frame reads back exactly from its escapes, that other control characters and line
   separators are escaped too, and how its pixel is written.

@@ -119,7 +119,10 @@ fn run(options: Options) {
 }
 
 fn main() -> u8 {
-  options = cli.read<Options>("locate-defects") catch e { return cli.report(e) }
+  options = cli.read<Options>("locate-defects", reject_repeats: true) catch e {
+    return cli.report(e)
+  }
+
   run(options) catch e {
     return io.report(e.problem.exit_code, "locate-defects: {system.unquoted_line(e.message)}")
   }
