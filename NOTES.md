@@ -1,22 +1,7 @@
 # Notes
 
 ## Open questions about the spec
-- **Should `--facing` be required, or a run refused if the van turns around?** A log can't tell backing
-  up from driving the other way. So without `--facing`, a van that only backs up has its defects put
-  behind it, and with `--facing`, so does a van after it turns around. Each is off by twice `ahead_m`,
-  with no warning.
-- **Will the rows be opened in a spreadsheet?** Frames and labels are written exactly, for programs, so
-  a spreadsheet would run one that starts with `=` as a formula, and a terminal would act on control
-  characters. Escaping them would stop that, but some frames would no longer match the detector's.
-- **Which line is "the lane line", and where is the camera across the road?** The spec gives neither.
-  It's the left edge of lane 1, lanes count up to the right, and the user gives the camera's offset
-  from it. That offset holds for the whole run, so a lane change needs a run of its own.
-- **Should a defect that's seen in several frames be one row?** Each detection gets its own row,
-  since a row names one source frame, and the spec gives no rule for merging.
-- **Is there a distance beyond which a detection is useless?** The spec only rejects the horizon, so
-  a pixel just below it is placed, even kilometers ahead. Each row gives that distance.
-- **Is everything outside the lanes "the shoulder"?** It is here, on both sides and however far out,
-  since the spec has no third answer.
+None.
 
 ## Rules that must always hold
 1. A pixel at or above the horizon is never placed on the road.
@@ -38,12 +23,12 @@
 - Only the frame's time has to be within the log. The defect may be past the log's last chainage, and
   chainage may be negative.
 - `--facing` always wins over the log, with no warning. If the log moves only the other way, the van
-  was backing up, and a defect is still in front of the camera.
+  was backing up, and a defect is still in front of the camera. A log can't tell backing up from driving
+  the other way, so there's no warning either if a van only backs up and `--facing` isn't given.
 - The roll is about the camera's own line of sight, after it's pitched.
 - A gap in the log is interpolated across, however long it is.
 - Times are rounded to microseconds, and distances to millimeters. The lane goes by the rounded offset.
-- Rows and rejections keep the order of the detections. A row has its frame and label as they were
-  given, less any spaces around them.
+- Rows and rejections keep the order of the detections.
 - A rejection is one line, and gives its frame as a JSON string. Control characters and direction marks
   are escaped there, so it reads back exactly.
 - A box may stick out of the frame, but one with `left > right` or `top > bottom` is invalid. So is an

@@ -19,9 +19,15 @@ A detection that's at or above the horizon, or whose time is outside the log, go
     rejected: frame "57", pixel (730, 400): at or above the horizon
 
 `offset_mm` is measured to the right of the lane line, which is the left edge of lane 1 as the camera
-sees it. Anything outside the lanes is `shoulder`. `ahead_m` is how far the defect was in front of the
-camera, and the smaller it is, the more you can trust the row. The road is taken to be straight and
-flat, with the camera pointing along it, and the lens to have no distortion.
+sees it. Anything outside the lanes is `shoulder`, on either side and however far out. `ahead_m` is how
+far the defect was in front of the camera, and the smaller it is, the more you can trust the row. Each
+detection that's placed gets its own row, however far ahead it is, so a defect that's seen in several
+frames has several rows. The road is taken to be straight and flat, with the camera pointing along it,
+and the lens to have no distortion.
+
+Frames and labels are written exactly as they were given, less any spaces around them, even if they
+start with `=` or hold control characters. A spreadsheet would run one that starts with `=` as a
+formula, so import those two columns as text.
 
 ## What you supply
 The files are UTF-8, and sample/ has an example of each. Pixels count from the top left of the frame.
@@ -31,7 +37,7 @@ The files are UTF-8, and sample/ has an example of each. Pixels count from the t
 | `--camera FILE` | JSON with `height_mm`, `pitch_down_deg`, `roll_clockwise_deg` (seen from behind the camera), `focal_length_px` and `principal_point_px` (usually half the frame's width and height). |
 | `--log FILE` | A CSV with the columns `time_s` and `chainage_m`, which is the camera's own chainage. Each row is later than the one before. |
 | `--lane MM` | A lane's width. Give one for each lane, from left to right. |
-| `--camera-offset MM` | How far the camera is to the right of the lane line. |
+| `--camera-offset MM` | How far the camera is to the right of the lane line. It holds for the whole run, so a lane change needs a run of its own. |
 | `--facing increasing` or `decreasing` | How chainage runs in front of the camera. Without it, the van is taken to drive forward, so give it if the van was backing up, or if the log moves both ways or not at all. If the van turned around, split the log there instead. |
 | `DETECTIONS` | A CSV with the columns `frame`, `time_s` (on the log's clock), `left`, `top`, `right`, `bottom`, and optionally `label`. `-` reads standard input. |
 
