@@ -5,7 +5,7 @@ None.
 
 ## Rules that must always hold
 1. A pixel at or above the horizon is never placed on the road.
-2. Every detection is accounted for: it gets one row, or one rejection with its frame and reason.
+2. Every detection is either counted in exactly one row, or rejected once with its frame and reason.
 3. Chainage taken from the log between two timestamps lies between the chainages of those two
    timestamps, and none is made up for a time that the log doesn't cover.
 4. A lateral offset is in exactly one lane, or on the shoulder, by the configured lane widths.
@@ -13,6 +13,10 @@ None.
 6. Wherever a valid log is cut off, the run is either refused, or every row that it prints has a
    chainage taken only from whole lines of that log.
 7. No value that's given on the command line is silently dropped for another.
+8. Two detections with the same frame are never merged.
+9. No detection is merged into a row whose offset is more than `--merge` from its own, or whose
+   chainage is farther from its own than `--merge` plus a tenth of its range, rounded down.
+10. A merged row gives the place, lane and frame of its nearest sighting.
 
 ## Other rules that a user would notice
 - A lane includes its left edge, so an offset on a boundary is in the lane to its right. The right
@@ -28,7 +32,16 @@ None.
 - The roll is about the camera's own line of sight, after it's pitched.
 - A gap in the log is interpolated across, however long it is.
 - Times are rounded to microseconds, and distances to millimeters. The lane goes by the rounded offset.
-- Rows and rejections keep the order of the detections.
+- Rejections keep the order of the detections, whatever their reasons. So do rows, without `--merge`.
+- A detection that's beyond the range limit, and also above the horizon or outside the log, is rejected
+  for the horizon or the log. One that's exactly at the limit is kept.
+- Sightings are merged from the least range to the greatest, with equal ranges in the file's order. One
+  that may join several defects joins the one whose differences in offset and chainage have the least
+  sum, and in a tie the one that was started first.
+- Merged rows at equal chainage come by rising offset, whichever way the camera faced, and then in the
+  file's order of their starting sightings.
+- Frames and labels are compared as text, so `7` and `07` are two frames, and `Crack` and `crack` are
+  two labels. A frame's name is the same frame wherever it comes in the file, even at another time.
 - A rejection is one line, and gives its frame as a JSON string. Control characters and direction marks
   are escaped there, so it reads back exactly.
 - A box may stick out of the frame, but one with `left > right` or `top > bottom` is invalid. So is an
