@@ -7,7 +7,7 @@ import ./chainage { Facing, Millimeters }
 import ./inputs
 import ./lanes
 import ./report { Report }
-import ./survey { Survey }
+import ./survey { Limit, Survey }
 
 // Prints the chainage, lateral offset and lane of each defect that was detected in dashcam frames.
 // DETECTIONS is a CSV of frame,time_s,left,top,right,bottom, or - for standard input.
@@ -18,6 +18,7 @@ data Options {
   lane_widths: LaneWidths,  // a lane's width, repeated for each lane from left to right
   camera_offset_mm: Millimeters,  // how far the camera is to the right of lane 1's left edge
   facing: Facing?,  // how chainage runs ahead of the camera, by default the way the log moves
+  max_range_mm: Limit?,  // reject a detection that's farther ahead or behind than this
 }
 
 type LaneWidths = List<lanes.Width> where it.size > 0
@@ -29,6 +30,7 @@ Options is cli.Cli {
   lane_widths as "--lane MM"
   camera_offset_mm as "--camera-offset MM"
   facing as "--facing"
+  max_range_mm as "--max-range MM"
 }
 
 table Problem   | exit_code: u8 {
@@ -59,6 +61,7 @@ fn load_survey(options: Options) -> Survey {
   claim if succeeds {
     result.camera_offset_mm == options.camera_offset_mm
       and result.lane_widths == options.lane_widths
+      and result.max_range_mm == options.max_range_mm
   }
 
   claim if succeeds {
@@ -81,6 +84,7 @@ fn load_survey(options: Options) -> Survey {
     track,
     facing,
     lane_widths: options.lane_widths,
+    max_range_mm: options.max_range_mm,
   }
 }
 

@@ -161,6 +161,7 @@ test "an option that's given twice is refused, before any file is read" with sce
     ("--log", "log.csv", "missing.csv"),
     ("--camera-offset", "1800", "5450"),
     ("--facing", "decreasing", "increasing"),
+    ("--max-range", "10000", "20000"),
   )
   first = "{option}{each(" ", "=")}{value}"
   second = "{option}{each(" ", "=")}{each(value, other_value)}"
@@ -190,6 +191,52 @@ test "each --lane adds a lane, even one of the same width" with scenarios {
     write_file("found.csv", "{detections_header}75,2.5,1940,770,1980,790,=crack\n")
     expect run_command("{files} --lane 3650 --lane 3650 --camera-offset 1800 --lane 3650 found.csv")
       == CommandResult { stdout: "{header}11999.000,7800,3,75,6.000,=crack\n" }
+  })
+}
+
+// The van drives at 10 m/s, along two lanes of the same width.
+const rising_log = "time_s,chainage_m\n0,12000\n10,12100\n"
+
+fn run_on(options: Str, rows: [Str], logged: Str = rising_log) -> CommandResult {
+  write_file("log.csv", logged)
+  write_file("found.csv", "{detections_header}{rows.join("\n")}\n")
+  run_command("{files} --lane 3650 --lane 3650 --camera-offset 1800 {options} found.csv")
+}
+
+fn lines(texts: [Str]) -> Text { "{texts.join("\n")}\n" }
+
+test "--max-range rejects what's farther, and leaves the other rows as they were" with scenarios {
+  with_tool(() => {
+    expect run_on("--max-range 10000", [
+      "45,1.5,940,820,980,840,pothole",
+      "29,0.9933,940,669,980,689,pothole",
+      "30,1,940,670,980,690,pothole",
+      "330,11,940,620,980,640,crack",
+    ])
+      == CommandResult {
+        stdout: header
+          + lines(["12020.000,1800,1,45,5.000,pothole", "12020.000,1800,1,30,10.000,pothole"]),
+        stderr: lines([
+          `rejected: frame "29", pixel (960, 689): beyond the range limit`,
+          `rejected: frame "330", pixel (960, 640): its time is outside the log`,
+        ]),
+      }
+  })
+}
+
+test "a limit is a whole number from 1 to 1000000, or else no file is read" with scenarios {
+  option = "--max-range"
+  with_tool(() => {
+    for value in ["1", "1000000"] {
+      expect run_command("{setup} {option} {value} found.csv").exit_code == 0
+    }
+
+    for file in InputFile.all { remove_file(file.path) }
+    for value in ["0", "-1", "1000001", "99999999999999999999", "1.5", "1e3", "0x10", "1_0", ""] {
+      outcome = run_command("{setup} {option}={value} found.csv")
+      expect outcome.exit_code == 2 and outcome.stdout == ""
+      expect outcome.stderr.starts_with("locate-defects: {option}")
+    }
   })
 }
 

@@ -59,6 +59,7 @@ spec fn rejection_text(detection: Detection, rejection: Rejection) -> [u8] {
   reason: [u8] = match rejection {
     :horizon => "at or above the horizon"
     :outside_log => "its time is outside the log"
+    :beyond_range => "beyond the range limit"
   }
 
   "rejected: frame " + frame + ", pixel (" + x + ", " + y + "): " + reason + "\n"

@@ -3,12 +3,16 @@ import ./camera { Camera, Coordinate, Pixel }
 import ./chainage { Facing, Microseconds, Millimeters, Track }
 import ./lanes { Lane }
 
+// The value of an option that limits a distance or a count.
+pub type Limit = Int where 1 <= it <= 1_000_000, "must be from 1 to 1000000"
+
 pub data Survey {
   camera: Camera,
   camera_offset_mm: Millimeters,  // To the right of the lane line.
   track: Track,
   facing: Facing,
   lane_widths: List<lanes.Width>,
+  max_range_mm: Limit? = none,
 }
 
 pub data PixelBox { left: Coordinate, top: Coordinate, right: Coordinate, bottom: Coordinate }
@@ -27,6 +31,7 @@ pub data Place { chainage_mm: Int, offset_mm: Int, lane: Lane, ahead_mm: Int }
 pub table Rejection | reason: Str {
   horizon           | "at or above the horizon"
   outside_log       | "its time is outside the log"
+  beyond_range      | "beyond the range limit"
 }
 
 pub type Outcome = placed(Place) | rejected(Rejection)
@@ -40,7 +45,15 @@ pub fn Survey.locate(self, detection: Detection) -> Outcome {
   claim if @camera.sight_line(pixel).y >= 0.0 { result == :rejected(:horizon) }
   claim if @camera.calibration.true_sight_line(pixel).y >= 0.0 { result == :rejected(:horizon) }
   claim (result is :rejected(:horizon)) == (seen is none)
-  claim (result is :placed(_)) == (seen is not none and logged is not none)
+  claim (result is :rejected(:outside_log)) == (seen is not none and logged is none)
+  claim if seen is some(point) and logged is not none {
+    if @max_range_mm is some(limit) and not (-limit <= point.ahead_mm <= limit) {
+      result == :rejected(:beyond_range)
+    } else {
+      result is :placed(_)
+    }
+  }
+
   claim if result is :placed(place) and seen is some(point) and logged is some(van) {
     place.ahead_mm == point.ahead_mm
       and place.chainage_mm - van == (if @facing is :increasing { 1 } else { -1 }) * point.ahead_mm
@@ -50,6 +63,10 @@ pub fn Survey.locate(self, detection: Detection) -> Outcome {
 
   point = @camera.project(detection.box.bottom_center()) else return :rejected(:horizon)
   camera_chainage = @track.chainage_at(detection.time) else return :rejected(:outside_log)
+  if @max_range_mm is some(limit) and point.ahead_mm.abs() > limit {
+    return :rejected(:beyond_range)
+  }
+
   chainage_mm = match @facing {
     :increasing => camera_chainage + point.ahead_mm
     :decreasing => camera_chainage - point.ahead_mm

@@ -25,6 +25,23 @@ test "each rejection has its reason, and the horizon comes first" {
   expect level_survey().locate(pothole("a", each(-1, 11), 960.0, 690.0)) == :rejected(:outside_log)
 }
 
+test "a detection may be at the range limit, and either other reason outranks it" {
+  limited = Survey { ..level_survey(), max_range_mm: 9999 }
+  at_10_m = pothole("a", 5, 960.0, 690.0)
+  expect Survey { ..limited, max_range_mm: 10_000 }.locate(at_10_m) is :placed(_)
+  expect limited.locate(at_10_m) == :rejected(:beyond_range)
+  expect limited.locate(pothole("a", 11, 960.0, 690.0)) == :rejected(:outside_log)
+  expect limited.locate(pothole("a", 5, 960.0, 540.0)) == :rejected(:horizon)
+}
+
+test "the range limit holds behind the camera too" {
+  looking_down =
+    Camera.new(camera.Calibration { ..level_survey().camera.calibration, pitch_down_deg: 90.0 })
+  survey = Survey { ..level_survey(), camera: looking_down, max_range_mm: 600 }
+  expect survey.locate(pothole("a", 5, 960.0, 940.0)) is :placed(Place { ahead_mm: -600, .. })
+  expect survey.locate(pothole("a", 5, 960.0, 941.0)) == :rejected(:beyond_range)
+}
+
 // The camera is made from a calibration, as in the program. A generated one could hold any
 // rotation.
 test "no survey and detection cause a panic" (
