@@ -8,6 +8,7 @@ import ./inputs
 import ./lanes
 import ./report { Report }
 import ./survey { Limit, Survey }
+import ./work_list
 
 // Prints the chainage, lateral offset and lane of each defect that was detected in dashcam frames.
 // DETECTIONS is a CSV of frame,time_s,left,top,right,bottom, or - for standard input.
@@ -19,6 +20,7 @@ data Options {
   camera_offset_mm: Millimeters,  // how far the camera is to the right of lane 1's left edge
   facing: Facing?,  // how chainage runs ahead of the camera, by default the way the log moves
   max_range_mm: Limit?,  // reject a detection that's farther ahead or behind than this
+  merge_mm: Limit?,  // print one row for each defect, merging sightings that are this close
 }
 
 type LaneWidths = List<lanes.Width> where it.size > 0
@@ -31,6 +33,7 @@ Options is cli.Cli {
   camera_offset_mm as "--camera-offset MM"
   facing as "--facing"
   max_range_mm as "--max-range MM"
+  merge_mm as "--merge MM"
 }
 
 table Problem   | exit_code: u8 {
@@ -108,7 +111,7 @@ fn print(findings: Report) {
 
 fn run(options: Options) {
   // What's printed is the report on all the detections that were read, and nothing else.
-  claim if succeeds {
+  claim if succeeds and options.merge_mm is none {
     any load_survey(_) returned survey {
       any inputs.parse_detections(_) returned found {
         io.printed() == report.expected_csv(survey, found)
@@ -119,7 +122,12 @@ fn run(options: Options) {
 
   setup = load_survey(options)
   detections = load(options.detections.file(), inputs.parse_detections)
-  print(report.build(setup, detections))
+  if options.merge_mm is some(tolerance_mm) {
+    list = work_list.build(setup, detections, work_list.Rules { tolerance_mm })
+    print(report.of_work_list(list, detections))
+  } else {
+    print(report.build(setup, detections))
+  }
 }
 
 fn main() -> u8 {

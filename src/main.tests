@@ -162,6 +162,7 @@ test "an option that's given twice is refused, before any file is read" with sce
     ("--camera-offset", "1800", "5450"),
     ("--facing", "decreasing", "increasing"),
     ("--max-range", "10000", "20000"),
+    ("--merge", "1000", "500"),
   )
   first = "{option}{each(" ", "=")}{value}"
   second = "{option}{each(" ", "=")}{each(value, other_value)}"
@@ -224,8 +225,100 @@ test "--max-range rejects what's farther, and leaves the other rows as they were
   })
 }
 
+const merged_header = "chainage_m,offset_mm,lane,frame,ahead_m,label,sightings"
+
+fn work_list_of(rows: [Str]) -> CommandResult {
+  CommandResult { stdout: lines([merged_header] + rows) }
+}
+
+test "--merge gives each defect the row of its nearest sighting, and a count" with scenarios {
+  with_tool(() => {
+    found = [
+      "150,5,940,820,980,840,pothole",
+      "30,1,1135,670,1175,690,pothole",
+      "42,1.42,1255,770,1295,790,pothole",
+      "45,1.5,1300,820,1340,840,crack",
+      "51,1.7,1550,1020,1590,1040,pothole",
+    ]
+    expect run_on("--merge 1000", found) == work_list_of([
+      "12020.000,3600,1,45,5.000,crack,1",
+      "12020.000,3630,1,51,3.000,pothole,3",
+      "12055.000,1800,1,150,5.000,pothole,1",
+    ])
+  })
+}
+
+test "two boxes in one frame are two defects, and each sighting joins the closer" with scenarios {
+  with_tool(() => {
+    found = [
+      "30,1,975,670,1015,690,pothole",
+      "45,1.5,940,820,980,840,pothole",
+      "45,1.5,1020,820,1060,840,pothole",
+      "48,1.6,940,895,980,915,pothole",
+      "48,1.6,1040,895,1080,915,pothole",
+    ]
+    expect run_on("--merge 1000", found) == work_list_of([
+      "12020.000,1800,1,48,4.000,pothole,2",
+      "12020.000,2200,1,48,4.000,pothole,3",
+    ])
+  })
+}
+
+test "a far sighting may be farther out in chainage, but not in offset" with scenarios {
+  with_tool(() => {
+    found = [
+      "a,1.6,940,895,980,915,",
+      "b,1.6,940,820,980,840,",
+      "c,1.5101,940,770,980,790,",
+      "d,1.6001,940,820,980,840,",
+      "e,1.5,1040,820,1080,840,",
+      "f,1.5,839,820,879,840,",
+      "g,1,1040,670,1080,690,",
+    ]
+    expect run_on("--merge 500", found) == work_list_of([
+      "12020.000,1295,1,f,5.000,,1",
+      "12020.000,1800,1,a,4.000,,3",
+      "12020.000,2800,1,g,10.000,,1",
+      "12021.001,1800,1,d,5.000,,2",
+    ])
+  })
+}
+
+test "facing down the chainage, the work list runs down it too" with scenarios {
+  with_tool(() => {
+    found = [
+      "210,7,940,770,980,790,crack",
+      "211,7.01,940,770,980,790,crack",
+      "45,1.5,860,820,900,840,pothole",
+      "48,1.6,1040,895,1080,915,pothole",
+      "30,1,940,670,980,690,pothole",
+    ]
+    expect run_on("--merge 500", found, "time_s,chainage_m\n0,12100\n10,12000\n") == work_list_of([
+      "12080.000,1400,1,45,5.000,pothole,1",
+      "12080.000,2200,1,48,4.000,pothole,2",
+      "12024.000,1800,1,210,6.000,crack,2",
+    ])
+  })
+}
+
+test "spaces around frames and labels are dropped before they're compared" with scenarios {
+  with_tool(() => {
+    found = [
+      "1,1,940,670,980,690,\"a,b\"",
+      " 1 ,1,940,670,980,690,\"a,b\"",
+      "2,1,940,670,980,690,\" a,b \"",
+    ]
+    expect run_on("--merge 1", found)
+      == work_list_of([`12020.000,1800,1,1,10.000,"a,b",2`, `12020.000,1800,1,1,10.000,"a,b",1`])
+  })
+}
+
+test "a work list with no rows still has the sightings column" with scenarios {
+  with_tool(() => { expect run_on("--merge 1000", []) == work_list_of([]) })
+}
+
 test "a limit is a whole number from 1 to 1000000, or else no file is read" with scenarios {
-  option = "--max-range"
+  option = each("--max-range", "--merge")
   with_tool(() => {
     for value in ["1", "1000000"] {
       expect run_command("{setup} {option} {value} found.csv").exit_code == 0

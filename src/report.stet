@@ -1,13 +1,20 @@
-// Writes a CSV row for each detection that's placed, and a line for each that's rejected.
+// Writes a CSV row for each detection that's placed, or for each defect in a work list, and a line
+// for each detection that's rejected.
 part report_spec
 
 import csv
 import json
 import ./survey { Detection, Place, Rejection, Survey }
+import ./work_list { WorkList }
 
 pub data Report { csv: Text, rejections: Text }
 
 type Meters = Decimal(3)
+
+const columns: List<Text> = ["chainage_m", "offset_mm", "lane", "frame", "ahead_m", "label"]
+
+// for_people would alter some frames' names, and quote every row that has a negative offset.
+fn new_writer() -> csv.Writer { csv.Writer.for_programs(',', line_ending: :lf) }
 
 fn row(detection: Detection, place: Place) -> List<Text> {
   claim csv.format_row(result, result.size, ',') == row_text(detection, place)
@@ -59,9 +66,8 @@ pub fn build(survey: Survey, detections: [Detection]) -> Report {
   claim result.csv.bytes == expected_csv(survey, detections)
   claim result.rejections.bytes == expected_rejections(survey, detections)
 
-  // for_people would alter some frames' names, and quote every row that has a negative offset.
-  var rows = csv.Writer.for_programs(',', line_ending: :lf), rejections = ""
-  rows.write_row(["chainage_m", "offset_mm", "lane", "frame", "ahead_m", "label"])
+  var rows = new_writer(), rejections = ""
+  rows.write_row(columns)
   for at, detection in detections {
     invariant not rows.escapes_formulas()
       and rows.separator_byte() == ','
@@ -74,6 +80,20 @@ pub fn build(survey: Survey, detections: [Detection]) -> Report {
       :placed(place) => rows.write_row(row(detection, place))
       :rejected(rejection) => rejections.add(rejection_line(detection, rejection))
     }
+  }
+
+  Report { csv: rows.take_text(), rejections }
+}
+
+pub fn of_work_list(list: WorkList, detections: [Detection]) -> Report {
+  var rows = new_writer(), rejections = ""
+  rows.write_row(columns + ["sightings"])
+  for defect in list.defects {
+    rows.write_row(row(detections[defect.starter], defect.place) + ["{defect.sightings}"])
+  }
+
+  for index, fate in list.fates {
+    if fate is :rejected(rejection) { rejections.add(rejection_line(detections[index], rejection)) }
   }
 
   Report { csv: rows.take_text(), rejections }
