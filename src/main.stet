@@ -21,7 +21,8 @@ data Options {
   facing: Facing?,  // how chainage runs ahead of the camera, by default the way the log moves
   max_range_mm: Limit?,  // reject a detection that's farther ahead or behind than this
   merge_mm: Limit?,  // print one row for each defect, merging sightings that are this close
-}
+  min_sightings: Limit?,  // with --merge, reject a defect that has fewer sightings than this
+} where min_sightings is none or merge_mm is not none, "--min-sightings needs --merge"
 
 type LaneWidths = List<lanes.Width> where it.size > 0
 
@@ -34,6 +35,7 @@ Options is cli.Cli {
   facing as "--facing"
   max_range_mm as "--max-range MM"
   merge_mm as "--merge MM"
+  min_sightings as "--min-sightings N"
 }
 
 table Problem   | exit_code: u8 {
@@ -123,7 +125,8 @@ fn run(options: Options) {
   setup = load_survey(options)
   detections = load(options.detections.file(), inputs.parse_detections)
   if options.merge_mm is some(tolerance_mm) {
-    list = work_list.build(setup, detections, work_list.Rules { tolerance_mm })
+    rules = work_list.Rules { tolerance_mm, min_sightings: options.min_sightings else 1 }
+    list = work_list.build(setup, detections, rules)
     print(report.of_work_list(list, detections))
   } else {
     print(report.build(setup, detections))

@@ -14,6 +14,7 @@ const detections = "{detections_header}150,5,1100,650,1220,690,pothole\n"
 
 const files = "--camera camera.json --log log.csv"
 const setup = "{files} --lane 3600 --lane 3000 --camera-offset 1800"
+const merging = "{setup} --merge 1000"
 const header = "chainage_m,offset_mm,lane,frame,ahead_m,label\n"
 
 fn with_tool(scene: fn()) {
@@ -163,10 +164,12 @@ test "an option that's given twice is refused, before any file is read" with sce
     ("--facing", "decreasing", "increasing"),
     ("--max-range", "10000", "20000"),
     ("--merge", "1000", "500"),
+    ("--min-sightings", "2", "3"),
   )
   first = "{option}{each(" ", "=")}{value}"
   second = "{option}{each(" ", "=")}{each(value, other_value)}"
-  others = "{setup} --facing decreasing".replace("{option} {value}", "")
+  given = if option == "--min-sightings" { merging } else { setup }
+  others = "{given} --facing decreasing".replace("{option} {value}", "")
   refused = failure(2, "{option} was given twice (see --help)")
 
   with_tool(() => {
@@ -317,16 +320,63 @@ test "a work list with no rows still has the sightings column" with scenarios {
   with_tool(() => { expect run_on("--merge 1000", []) == work_list_of([]) })
 }
 
+test "--min-sightings rejects each sighting of a rare defect, in order with the other rejections"
+    with scenarios {
+  with_tool(() => {
+    found = [
+      "30,1,940,670,980,690,pothole",
+      "42,1.4,940,770,980,790,pothole",
+      "51,1.7,940,1020,980,1040,pothole",
+      "60,2,940,520,980,540,crack",
+      "105,3.5,740,620,780,640,crack",
+      "120,4,640,670,680,690,crack",
+      "135,4.5,340,820,380,840,crack",
+      "330,11,940,620,980,640,crack",
+    ]
+    expect run_on("--merge 1000 --max-range 10000 --min-sightings 3", found) == CommandResult {
+      stdout: lines([merged_header, "12020.000,1800,1,51,3.000,pothole,3"]),
+      stderr: lines([
+        `rejected: frame "60", pixel (960, 540): at or above the horizon`,
+        `rejected: frame "105", pixel (760, 640): beyond the range limit`,
+        `rejected: frame "120", pixel (660, 690): seen too few times`,
+        `rejected: frame "135", pixel (360, 840): seen too few times`,
+        `rejected: frame "330", pixel (960, 640): its time is outside the log`,
+      ]),
+    }
+  })
+}
+
+test "two boxes in one frame don't add up to two sightings" with scenarios {
+  with_tool(() => {
+    found = ["45,1.5,940,820,980,840,pothole", "45,1.5,942,820,982,840,pothole"]
+    expect run_on("--merge 1000 --min-sightings 2", found) == CommandResult {
+      stdout: lines([merged_header]),
+      stderr: lines([
+        `rejected: frame "45", pixel (960, 840): seen too few times`,
+        `rejected: frame "45", pixel (962, 840): seen too few times`,
+      ]),
+    }
+  })
+}
+
+test "--min-sightings without --merge is a wrong option, and no file is read" with scenarios {
+  with_tool(() => {
+    for file in InputFile.all { remove_file(file.path) }
+    expect run_command("{setup} --min-sightings {each(1, 2)} found.csv")
+      == failure(2, "--min-sightings needs --merge (see --help)")
+  })
+}
+
 test "a limit is a whole number from 1 to 1000000, or else no file is read" with scenarios {
-  option = each("--max-range", "--merge")
+  (others, option) = each((setup, "--max-range"), (setup, "--merge"), (merging, "--min-sightings"))
   with_tool(() => {
     for value in ["1", "1000000"] {
-      expect run_command("{setup} {option} {value} found.csv").exit_code == 0
+      expect run_command("{others} {option} {value} found.csv").exit_code == 0
     }
 
     for file in InputFile.all { remove_file(file.path) }
     for value in ["0", "-1", "1000001", "99999999999999999999", "1.5", "1e3", "0x10", "1_0", ""] {
-      outcome = run_command("{setup} {option}={value} found.csv")
+      outcome = run_command("{others} {option}={value} found.csv")
       expect outcome.exit_code == 2 and outcome.stdout == ""
       expect outcome.stderr.starts_with("locate-defects: {option}")
     }

@@ -32,6 +32,7 @@ pub table Rejection | reason: Str {
   horizon           | "at or above the horizon"
   outside_log       | "its time is outside the log"
   beyond_range      | "beyond the range limit"
+  too_few_sightings | "seen too few times"
 }
 
 pub type Outcome = placed(Place) | rejected(Rejection)

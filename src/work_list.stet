@@ -3,7 +3,7 @@ import ./chainage { Facing }
 import ./merge
 import ./survey { Detection, Limit, Place, Rejection, Survey }
 
-pub data Rules { tolerance_mm: Limit }
+pub data Rules { tolerance_mm: Limit, min_sightings: Limit = 1 }
 
 // `starter` is the index of the detection that started the defect, and the place is that one's.
 pub data Defect { starter: Size, place: Place, sightings: Size }
@@ -43,6 +43,11 @@ pub fn build(survey: Survey, detections: [Detection], rules: Rules) -> WorkList 
       :rejected(rejection) => fates.push(:rejected(rejection))
       :placed(place) => {
         starter = starters[index] else panic("a detection that's placed has a starter")
+        if counts[starter] < rules.min_sightings {
+          fates.push(:rejected(:too_few_sightings))
+          continue
+        }
+
         fates.push(:counted(starter))
         if starter == index {
           defects.push(Defect { starter, place, sightings: counts[starter] })

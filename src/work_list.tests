@@ -36,3 +36,16 @@ test "a defect that's seen in two lanes gets the lane of its nearest sighting" {
     fates: [:counted(2), :rejected(:horizon), :counted(2)],
   }
 }
+
+test "a defect that's seen too few times still takes its sightings from a neighbor" {
+  // The third could join either defect, and would give the first its third sighting.
+  detections = [
+    pothole("a", 5, 960.0, 690.0),
+    pothole("a", 5, 1020.0, 690.0),
+    pothole("b", 5, 1000.0, 690.0),
+    pothole("c", 5, 960.0, 690.0),
+  ]
+  list = build(level_survey(), detections, Rules { tolerance_mm: 1000, min_sightings: 3 })
+  expect list.defects.is_empty()
+  expect list.fates == List.filled(4, Fate.rejected(:too_few_sightings))
+}
