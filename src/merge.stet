@@ -1,4 +1,5 @@
 // Decides which sightings are of the same defect.
+import sorted { SortedSet }
 import ./survey { Detection, Limit, Outcome, Place }
 
 // A detection that's placed. `index` is its position among all the detections.
@@ -32,22 +33,57 @@ fn nearest_first(detections: [Detection], outcomes: [Outcome]) -> List<Sighting>
   sightings
 }
 
+// The defects that have been started, so that a sighting only has to try those around it. The road
+// is cut lengthwise into strips that are as wide as the tolerance. Each label has its own strips,
+// which hold their defects' chainages and starters.
+type Strips { width_mm: Limit, defects: Map<(Text, Int), SortedSet<(Int, Size)>> = Map() }
+
+fn Strips.number_at(self, place: Place) -> Int { place.offset_mm.floor_div(@width_mm) }
+
+fn Strips.add(edit self, sighting: Sighting, starter: Size) {
+  key = (Text(sighting.label), @number_at(sighting.place))
+  _ = @defects
+    .get_or_insert_by(key, () => SortedSet.new())
+    .add((sighting.place.chainage_mm, starter))
+}
+
+// Returns the starter of the defect that the sighting joins, if any. `taken` has the defects that
+// already have a sighting in its frame.
+fn Strips.closest(self, sighting: Sighting, sightings: [Sighting], taken: Set<Size>) -> Size? {
+  chainage = sighting.place.chainage_mm
+  own = @number_at(sighting.place)
+  var best: (Int, Size)? = none, reach = sighting.reach_mm(@width_mm)
+  for number in [own, own - 1, own + 1] {
+    strip = @defects.get((sighting.label, number)) else continue
+    above = strip.iter().at_least((chainage, 0))
+    below = strip.iter().less_than((chainage, 0)).descending()
+    for outward in [above, below] {
+      for (its_chainage, starter) in outward {
+        if (its_chainage - chainage).abs() > reach { break }
+        distance = sighting.distance_to(sightings[starter], @width_mm) else continue
+        if best is some(rival) and rival < (distance, starter) { continue }
+        if taken.has(starter) { continue }
+
+        // No defect that's farther along the road than this can beat it.
+        reach = min(reach, distance)
+        best = (distance, starter)
+      }
+    }
+  }
+
+  best?.1
+}
+
 // Takes the sightings in the order given, and returns the position of each one's starter, which is
 // the sighting that started its defect. A defect is known by that position.
 fn assign(sightings: [Sighting], tolerance_mm: Limit) -> List<Size> {
-  var starters = List<Size>(), defects = List<Size>(), seen_in = Set<(Size, Str)>()
+  var starters = List<Size>(), strips = Strips { width_mm: tolerance_mm }
+  var defects_in_frame = Map<Str, Set<Size>>()
   for at, sighting in sightings {
-    var starter = at, least = Int.max_value()
-    for defect in defects {
-      distance = sighting.distance_to(sightings[defect], tolerance_mm) else continue
-      if distance < least and not seen_in.has((defect, sighting.frame)) {
-        starter = defect
-        least = distance
-      }
-    }
-
-    if starter == at { defects.push(at) }
-    seen_in.add((starter, sighting.frame))
+    edit taken = defects_in_frame.get_or_insert(sighting.frame, Set())
+    starter = strips.closest(sighting, sightings, taken) else at
+    if starter == at { strips.add(sighting, starter) }
+    taken.add(starter)
     starters.push(starter)
   }
 

@@ -1,0 +1,89 @@
+#!/usr/bin/env python3
+# Drives past known defects until there are a million detections, with a ten-minute stop in front of a
+# row of potholes. Checks that the built program, $PROGRAM, gives each defect its one row, in seconds.
+import collections
+import json
+import os
+import random
+import resource
+import subprocess
+
+DETECTIONS = 1_000_000
+STOP = range(50_000, 50_000 + 10 * 60 * 30)  # In frames, at 30 a second.
+SPACING, MAX_RANGE, MIN_SIGHTINGS = 8000, 25_000, 3
+
+with open("camera.json", "w") as camera:
+    json.dump({"height_mm": 1500, "pitch_down_deg": 0, "roll_clockwise_deg": 0,
+               "focal_length_px": 1000, "principal_point_px": {"x": 960, "y": 540}}, camera)
+
+Sighting = collections.namedtuple("Sighting", "ahead index frame chainage offset label")
+sightings_of = collections.defaultdict(list)
+rejections = []
+random.seed(1)
+
+
+def in_view(frame, van):
+    """Yields the name, chainage, offset and label of each defect from 3 to 30 m ahead."""
+    for number in range((van + 3000) // SPACING + 1, (van + 30_000) // SPACING + 1):
+        yield number, number * SPACING, 3650, "pothole" if number % 3 else "crack"
+    if frame in STOP:
+        for number in range(12):
+            yield ("stop", number), van + 5000, 150 * number, "pothole"
+    # A shadow lasts two frames, but those at the stop all fall on one spot, and so add up.
+    if frame % 1000 in (500, 501):
+        yield ("shadow", "stop" if frame in STOP else frame // 1000), van + 9000, -2000, "pothole"
+
+
+index = frame = van = 0
+with open("log.csv", "w") as log, open("found.csv", "w") as found:
+    log.write("time_s,chainage_m\n")
+    found.write("frame,time_s,left,top,right,bottom,label\n")
+    while index < DETECTIONS:
+        van += 0 if frame in STOP else random.randrange(900)
+        log.write(f"{frame / 30},{van / 1000}\n")
+
+        # The van's rocking stretches all of a frame's distances alike.
+        stretch = random.uniform(0.96, 1.04)
+        for name, chainage, offset, label in in_view(frame, van):
+            ahead, offset = round((chainage - van) * stretch), offset + random.randint(-30, 30)
+            x, y = 960 + 1000 * (offset - 1800) / ahead, 540 + 1000 * 1500 / ahead
+            found.write(f"{frame},{frame / 30},{x - 20},{y - 15},{x + 20},{y},{label}\n")
+            if ahead > MAX_RANGE:
+                rejections.append((index, frame, "beyond the range limit"))
+            else:
+                sightings_of[name].append(Sighting(ahead, index, frame, van + ahead, offset, label))
+            index += 1
+        frame += 1
+
+defects = []
+for sightings in sightings_of.values():
+    if len(sightings) >= MIN_SIGHTINGS:
+        defects.append((min(sightings), len(sightings)))
+    else:
+        rejections += [(each.index, each.frame, "seen too few times") for each in sightings]
+
+defects.sort(key=lambda defect: (defect[0].chainage, defect[0].offset, defect[0].index))
+rows = ["chainage_m,offset_mm,lane,frame,ahead_m,label,sightings"]
+for nearest, count in defects:
+    lane = "shoulder" if nearest.offset < 0 else nearest.offset // 3650 + 1
+    rows.append(f"{nearest.chainage / 1000:.3f},{nearest.offset},{lane},{nearest.frame},"
+                f"{nearest.ahead / 1000:.3f},{nearest.label},{count}")
+
+run = subprocess.run(
+    [os.environ["PROGRAM"], "--camera", "camera.json", "--log", "log.csv", "--lane", "3650",
+     "--lane", "3650", "--camera-offset", "1800", "--merge", "1000", "--max-range", str(MAX_RANGE),
+     "--min-sightings", str(MIN_SIGHTINGS), "found.csv"],
+    capture_output=True, text=True)
+assert run.returncode == 0, run.stderr[-500:]
+
+printed = run.stdout.splitlines()
+assert len(printed) == len(rows), (len(printed), len(rows))
+for got, expected in zip(printed, rows):
+    assert got == expected, (got, expected)
+
+rejected = [(int(line.split('"')[1]), line.split("): ")[1]) for line in run.stderr.splitlines()]
+assert rejected == [(frame, reason) for _, frame, reason in sorted(rejections)]
+
+# This counts processor time, which a busy machine doesn't add to. It's about 2 seconds.
+seconds = resource.getrusage(resource.RUSAGE_CHILDREN).ru_utime
+assert seconds < 20, seconds
