@@ -1,5 +1,5 @@
 // Puts the camera, the log and the lanes together, to find where a detection is on the road.
-import ./camera { Camera, Coordinate, Pixel }
+import ./camera { Camera, Coordinate, Distance, Pixel }
 import ./chainage { Facing, Microseconds, Millimeters, Track }
 import ./lanes { Lane }
 
@@ -26,7 +26,7 @@ pub fn PixelBox.bottom_center(self) -> Pixel {
 
 pub data Detection { frame: Text, time: Microseconds, box: PixelBox, label: Text }
 
-pub data Place { chainage_mm: Int, offset_mm: Int, lane: Lane, ahead_mm: Int }
+pub data Place { chainage_mm: Int, offset_mm: Int, lane: Lane, ahead_mm: Distance }
 
 pub table Rejection | reason: Str {
   horizon           | "at or above the horizon"
