@@ -1,7 +1,9 @@
 // Turns the detections into one row for each defect, in the order that a gang would reach them.
+part work_list_spec
+
 import ./chainage { Facing }
 import ./merge
-import ./survey { Detection, Limit, Place, Rejection, Survey }
+import ./survey { Detection, Limit, Outcome, Place, Rejection, Survey }
 
 pub data Rules { tolerance_mm: Limit, min_sightings: Limit = 1 }
 
@@ -24,26 +26,70 @@ fn Defect.driving_order(self, facing: Facing) -> (Int, Int, Int) {
 
 // Returns how many sightings each detection is the starter of.
 fn count_sightings(starters: [Size?]) -> List<Size> {
+  claim result.size == starters.size
+  claim every starter, count in result { count == starters.count(entry => entry == starter) }
+
   var counts: List<Size> = List.filled(starters.size, 0)
-  for entry in starters {
+  for at, entry in starters {
+    invariant counts.size == starters.size
+    invariant every starter, count in counts {
+      count == starters[..at].count(entry => entry == starter)
+    }
+
     if entry is some(starter) { counts[starter] += 1 }
   }
 
   counts
 }
 
-pub fn build(survey: Survey, detections: [Detection], rules: Rules) -> WorkList {
-  outcomes = detections.map(detection => survey.locate(detection))
-  starters = merge.find_starters(detections, outcomes, rules.tolerance_mm)
-  counts = count_sightings(starters)
+// Lists the defects that were seen often enough, in the order of their starters.
+fn tally(outcomes: [Outcome], starters: [Size?], min_sightings: Limit) -> WorkList {
+  proved require starters.size == outcomes.size
+  proved require every index, entry in starters {
+    (entry is not none) == (outcomes[index] is :placed(_))
+  }
 
+  proved require every entry in starters {
+    if entry is some(starter) { starter < starters.size and starters[starter] == entry }
+  }
+
+  claim result.fates.size == outcomes.size
+  claim every index, fate in result.fates {
+    is_fate_of(fate, outcomes[index], starters[index], starters, min_sightings)
+  }
+
+  claim result.has_one_row_for_each_defect()
+  claim every defect in result.defects {
+    outcomes[defect.starter] == :placed(defect.place) and defect.sightings >= min_sightings
+  }
+
+  counts = count_sightings(starters)
   var defects = List<Defect>(), fates = List<Fate>()
   for index, outcome in outcomes {
+    invariant fates.size == index
+    invariant every done, fate in fates {
+      is_fate_of(fate, outcomes[done], starters[done], starters, min_sightings)
+    }
+
+    invariant every defect in defects {
+      defect.starter < index
+        and fates[defect.starter] == :counted(defect.starter)
+        and outcomes[defect.starter] == :placed(defect.place)
+        and defect.sightings == counts[defect.starter]
+        and defect.sightings >= min_sightings
+    }
+
+    invariant every done, fate in fates {
+      if fate is :counted(starter) and starter == done {
+        defects.count(defect => defect.starter == done) == 1
+      }
+    }
+
     match outcome {
       :rejected(rejection) => fates.push(:rejected(rejection))
       :placed(place) => {
         starter = starters[index] else panic("a detection that's placed has a starter")
-        if counts[starter] < rules.min_sightings {
+        if counts[starter] < min_sightings {
           fates.push(:rejected(:too_few_sightings))
           continue
         }
@@ -56,6 +102,23 @@ pub fn build(survey: Survey, detections: [Detection], rules: Rules) -> WorkList 
     }
   }
 
-  defects.sort_by(defect => defect.driving_order(survey.facing))
   WorkList { defects, fates }
+}
+
+pub fn build(survey: Survey, detections: [Detection], rules: Rules) -> WorkList {
+  claim result.has_one_row_for_each_defect()
+  claim result.is_true_to(survey, detections, rules)
+  claim result.keeps_frames_apart(detections)
+  claim result.is_in_driving_order(survey.facing)
+  claim any merge.find_starters(_, outcomes, _) returned starters {
+    every index, fate in result.fates {
+      is_fate_of(fate, outcomes[index], starters[index], starters, rules.min_sightings)
+    }
+  }
+
+  outcomes = detections.map(detection => survey.locate(detection))
+  starters = merge.find_starters(detections, outcomes, rules.tolerance_mm)
+  var list = tally(outcomes, starters, rules.min_sightings)
+  list.defects.sort_by(defect => defect.driving_order(survey.facing))
+  list
 }
