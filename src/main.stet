@@ -122,6 +122,24 @@ fn run(options: Options) {
     }
   }
 
+  // With --merge, it's the work list that was made from them, by the options' own rules.
+  claim if succeeds and options.merge_mm is some(tolerance_mm) {
+    any load_survey(_) returned survey {
+      any inputs.parse_detections(_) returned found {
+        any work_list.build(_, _, given) returned list {
+          given.tolerance_mm == tolerance_mm
+            and given.min_sightings == (options.min_sightings else 1)
+            and list.has_one_row_for_each_defect()
+            and list.is_true_to(survey, found, given)
+            and list.keeps_frames_apart(found)
+            and list.is_in_driving_order(survey.facing)
+            and io.printed() == report.expected_work_list(list.defects, found)
+            and printed_errors() == report.expected_fates(list.fates, found)
+        }
+      }
+    }
+  }
+
   setup = load_survey(options)
   detections = load(options.detections.file(), inputs.parse_detections)
   if options.merge_mm is some(tolerance_mm) {

@@ -5,18 +5,20 @@ part report_spec
 import csv
 import json
 import ./survey { Detection, Place, Rejection, Survey }
-import ./work_list { WorkList }
+import ./work_list { Defect, Fate, WorkList }
 
 pub data Report { csv: Text, rejections: Text }
 
 type Meters = Decimal(3)
 
 const columns: List<Text> = ["chainage_m", "offset_mm", "lane", "frame", "ahead_m", "label"]
+const work_list_columns: List<Text> = columns + ["sightings"]
 
 // for_people would alter some frames' names, and quote every row that has a negative offset.
 fn new_writer() -> csv.Writer { csv.Writer.for_programs(',', line_ending: :lf) }
 
 fn row(detection: Detection, place: Place) -> List<Text> {
+  claim result.size == 6
   claim csv.format_row(result, result.size, ',') == row_text(detection, place)
 
   lane = match place.lane {
@@ -69,10 +71,7 @@ pub fn build(survey: Survey, detections: [Detection]) -> Report {
   var rows = new_writer(), rejections = ""
   rows.write_row(columns)
   for at, detection in detections {
-    invariant not rows.escapes_formulas()
-      and rows.separator_byte() == ','
-      and rows.row_ending() == :lf
-      and rows.is_between_rows()
+    invariant is_plain(rows)
     invariant rows.pending_text() == expected_csv(survey, detections[..at])
     invariant rejections.bytes == expected_rejections(survey, detections[..at])
 
@@ -85,14 +84,29 @@ pub fn build(survey: Survey, detections: [Detection]) -> Report {
   Report { csv: rows.take_text(), rejections }
 }
 
+fn defect_row(detection: Detection, defect: Defect) -> List<Text> {
+  claim csv.format_row(result, result.size, ',') == defect_text(detection, defect)
+
+  row(detection, defect.place) + ["{defect.sightings}"]
+}
+
 pub fn of_work_list(list: WorkList, detections: [Detection]) -> Report {
+  claim result.csv.bytes == expected_work_list(list.defects, detections)
+  claim result.rejections.bytes == expected_fates(list.fates, detections)
+
   var rows = new_writer(), rejections = ""
-  rows.write_row(columns + ["sightings"])
-  for defect in list.defects {
-    rows.write_row(row(detections[defect.starter], defect.place) + ["{defect.sightings}"])
+  rows.write_row(work_list_columns)
+  for at, defect in list.defects {
+    invariant is_plain(rows)
+    invariant rows.pending_text() == expected_work_list(list.defects[..at], detections)
+
+    rows.write_row(defect_row(detections[defect.starter], defect))
   }
 
   for index, fate in list.fates {
+    invariant rejections.bytes
+      == range_list(0, index).flat_map(done => expected_fate(list.fates, detections, done))
+
     if fate is :rejected(rejection) { rejections.add(rejection_line(detections[index], rejection)) }
   }
 

@@ -27,6 +27,36 @@ spec fn expected_rejection(survey: Survey, detection: Detection) -> [u8] {
   rejection_text(detection, rejection)
 }
 
+// With --merge, the header, and then each defect's row, in order.
+pub spec fn expected_work_list(defects: [Defect], detections: [Detection]) -> [u8] {
+  "chainage_m,offset_mm,lane,frame,ahead_m,label,sightings\n"
+    + defects.flat_map(defect => expected_defect(detections, defect))
+}
+
+// With --merge, a line for each detection whose fate is a rejection, in order.
+pub spec fn expected_fates(fates: [Fate], detections: [Detection]) -> [u8] {
+  range_list(0, fates.size).flat_map(index => expected_fate(fates, detections, index))
+}
+
+spec fn expected_defect(detections: [Detection], defect: Defect) -> [u8] {
+  detection = detections.get(defect.starter) else return []
+  defect_text(detection, defect) + "\n"
+}
+
+spec fn expected_fate(fates: [Fate], detections: [Detection], index: Int) -> [u8] {
+  some(:rejected(rejection)) = fates.get(index) else return []
+  detection = detections.get(index) else return []
+  rejection_text(detection, rejection)
+}
+
+// Whether the writer will add its next row just as `csv.format_row` gives it, and then an LF.
+spec fn is_plain(rows: csv.Writer) -> Bool {
+  not rows.escapes_formulas()
+    and rows.separator_byte() == ','
+    and rows.row_ending() == :lf
+    and rows.is_between_rows()
+}
+
 spec fn cell(text: [u8]) -> [u8] { csv.format_cell(text, false, ',') }
 
 spec fn row_text(detection: Detection, place: Place) -> [u8] {
@@ -45,6 +75,10 @@ spec fn row_text(detection: Detection, place: Place) -> [u8] {
     + ahead
     + ","
     + cell(detection.label)
+}
+
+spec fn defect_text(detection: Detection, defect: Defect) -> [u8] {
+  row_text(detection, defect.place) + "," + cell(signed_decimal(defect.sightings))
 }
 
 // A spec can only call code that may run out of memory through an optional, which is then none.
