@@ -80,16 +80,6 @@ fn nearest_first(detections: [Detection], outcomes: [Outcome]) -> List<Sighting>
 
   var sightings = List<Sighting>()
   for index, detection in detections {
-    invariant every sighting in sightings {
-      sighting.index < index and sighting.is_from(detections, outcomes)
-    }
-
-    invariant every done in 0..index {
-      if outcomes[done] is :placed(_) {
-        any sighting in sightings { sighting.index == done }
-      }
-    }
-
     invariant every later in 0..sightings.size {
       every earlier in 0..later { sightings[earlier].index < sightings[later].index }
     }

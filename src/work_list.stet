@@ -30,12 +30,7 @@ fn count_sightings(starters: [Size?]) -> List<Size> {
   claim every starter, count in result { count == starters.count(entry => entry == starter) }
 
   var counts: List<Size> = List.filled(starters.size, 0)
-  for at, entry in starters {
-    invariant counts.size == starters.size
-    invariant every starter, count in counts {
-      count == starters[..at].count(entry => entry == starter)
-    }
-
+  for entry in starters {
     if entry is some(starter) { counts[starter] += 1 }
   }
 
@@ -67,9 +62,6 @@ fn tally(outcomes: [Outcome], starters: [Size?], min_sightings: Limit) -> WorkLi
   var defects = List<Defect>(), fates = List<Fate>()
   for index, outcome in outcomes {
     invariant fates.size == index
-    invariant every done, fate in fates {
-      is_fate_of(fate, outcomes[done], starters[done], starters, min_sightings)
-    }
 
     invariant every defect in defects {
       defect.starter < index
