@@ -20,14 +20,54 @@ A detection that's at or above the horizon, or whose time is outside the log, go
 
 `offset_mm` is measured to the right of the lane line, which is the left edge of lane 1 as the camera
 sees it. Anything outside the lanes is `shoulder`, on either side and however far out. `ahead_m` is how
-far the defect was in front of the camera, and the smaller it is, the more you can trust the row. Each
-detection that's placed gets its own row, however far ahead it is, so a defect that's seen in several
-frames has several rows. The road is taken to be straight and flat, with the camera pointing along it,
-and the lens to have no distortion.
+far the defect was in front of the camera, and the smaller it is, the more you can trust the row. Unless
+you ask for a work list, each detection that's placed gets its own row, however far ahead it is, so a
+defect that's seen in several frames has several rows. The road is taken to be straight and flat, with
+the camera pointing along it, and the lens to have no distortion.
 
 Frames and labels are written exactly as they were given, less any spaces around them, even if they
 start with `=` or hold control characters. A spreadsheet would run one that starts with `=` as a
 formula, so import those two columns as text.
+
+## A work list, with one row for each defect
+Start with `--merge 1000 --max-range 10000`. This example also drops what was seen only once:
+
+    tmp/locate-defects --camera sample/camera.json --log sample/log.csv \
+      --lane 3650 --lane 3650 --camera-offset 1800 \
+      --merge 1000 --max-range 10000 --min-sightings 2 sample/sightings.csv
+
+Its seven detections give two rows:
+
+    chainage_m,offset_mm,lane,frame,ahead_m,label,sightings
+    12013.596,1700,1,21,3.866,pothole,3
+    12029.406,3551,1,51,5.566,crack,2
+
+and two rejections:
+
+    rejected: frame "3", pixel (951.5, 551): beyond the range limit
+    rejected: frame "75", pixel (1067, 665): seen too few times
+
+A detection's range is its `ahead_m`, in millimeters and without any sign. A sighting is a detection
+that's placed, and is within any range limit. MM and N are whole numbers from 1 to 1000000.
+
+| Option | What it does |
+|-|-|
+| `--max-range MM` | Rejects a detection whose range is more than MM. It works with or without `--merge`. |
+| `--merge MM` | Prints one row for each defect: the row of its nearest sighting, and how many it has. |
+| `--min-sightings N` | Gives no row to a defect with fewer than N sightings, and rejects each of them. It needs `--merge`. |
+
+Sightings are taken from the nearest to the farthest. Each joins the closest defect that it may, or else
+starts one, whose place then never moves. It may join a defect that has the same label and nothing from
+its frame yet, if their offsets differ by at most MM, and their chainages by at most MM plus a tenth of
+its own range. Their lanes may differ. Rows come as a gang would reach them, driving the way the camera
+faced, and rejections stay in the file's order.
+
+Merging has its limits:
+- Close defects that never share a frame may become one row.
+- A defect whose label changes gets several rows. So does one that has two boxes in one frame.
+- A defect that's seen only beyond the range limit gets no row.
+- A sighting has to try each defect around it that shares its frame. Hundreds of boxes on one spot in
+  every frame still take seconds, but tens of thousands under one frame's name are slow.
 
 ## What you supply
 The files are UTF-8, and sample/ has an example of each. Pixels count from the top left of the frame.
@@ -57,7 +97,8 @@ option or a file that can't be read, and 3 if output was lost. If the reader of 
 ## What's proved, and what's only tested
 Proved:
 - A pixel at or above the horizon that the calibration gives is rejected, and never placed. One that's
-  more than 1.01e-9 radians below it is placed, if its time is in the log.
+  more than 1.01e-9 radians below it is placed, if its time is in the log and it's within any range
+  limit. If only its range is too great, it's rejected for that.
 - The pixel is the bottom center of the box. Its line of sight is within 1e-12 of what plain
   trigonometry gives, and the defect is within half a millimeter of where that line meets the road,
   both ahead and across. Near the horizon, a hair more is allowed for rounding.
@@ -69,9 +110,18 @@ Proved:
 - A defect's chainage is the camera's, moved by the distance ahead in the direction that the camera
   faces. That's `--facing` if you give it, and otherwise the one way that the log moves. Its offset is
   the camera's plus the distance across, and its lane is the one that its offset is in.
-- A run that succeeds prints each detection that it read exactly once, in order: as a row with its own
-  place, frame and label, or as a rejection with its own frame, pixel and reason. A rejection's frame
-  has no line feed or carriage return in it.
+- Without `--merge`, a run that succeeds prints each detection that it read exactly once, in order: as a
+  row with its own place, frame and label, or as a rejection with its own frame, pixel and reason.
+- With `--merge`, in a run that succeeds:
+  - Each detection is either counted in exactly one row, or rejected once, in order, with its own
+    frame, pixel and reason. A row's `sightings` is the number that are counted in it.
+  - No two of a row's sightings have the same frame. Each has the row's label, and is no farther from
+    the row's place than `--merge` allows.
+  - A row has the place, lane and frame of its nearest sighting, or of the first in the file if several
+    are as near.
+  - A sighting is rejected as seen too few times just when its defect has fewer than `--min-sightings`.
+  - The rows are in driving order.
+- A rejection's frame has no line feed or carriage return in it.
 - Locating a detection never crashes.
 
 The proofs start from the values that were read, and end where the text is handed to the system. They
@@ -88,10 +138,13 @@ Only tested:
   with many cameras.
 - Reading the options and the files: that valid ones are accepted, that each row becomes one detection,
   and that an invalid row is named by its line. Also the exit codes.
+- That a sighting does join a defect whenever it may, and joins the closest. That's compared with a slow
+  model of the rules. Also that merging doesn't crash.
 - That an option that's given twice is refused, other than `--lane`.
 - That wherever a log is cut off, the run is refused, or takes its chainages only from whole lines.
 - That a rejection's frame reads back exactly from its escapes, that other control characters and line
   separators are escaped too, and how its pixel is written.
-- The example above, as it's written here.
+- The examples above, as they're written here.
 - The whole program, on a simulated ten-hour survey of a million detections. That takes about a second
-  and 250 MB.
+  and 250 MB. Merging a million, with a ten-minute stop, takes about two seconds and 310 MB. If few of
+  them merge, it's about four seconds and 450 MB.
