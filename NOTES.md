@@ -1,10 +1,14 @@
 # Notes
 
 ## Open questions about the spec
-None.
+- What's the size of a box that reaches the horizon? `--size` measures to the top center and the bottom
+  corners, and these can be at or above the horizon though the bottom center is on the road. Rule 1
+  gives such a pixel no distance, and rule 11 keeps the row and allows no new rejection. So for now,
+  `length_mm` is empty if the top center is there, and `width_mm` if either bottom corner is. The other
+  cell is still filled in.
 
 ## Rules that must always hold
-1. A pixel at or above the horizon is never placed on the road.
+1. A pixel at or above the horizon is never placed on the road, and no size is measured from one.
 2. Every detection is either counted in exactly one row, or rejected once with its frame and reason.
 3. Chainage taken from the log between two timestamps lies between the chainages of those two
    timestamps, and none is made up for a time that the log doesn't cover.
@@ -16,7 +20,10 @@ None.
 8. Two detections with the same frame are never merged.
 9. No detection is merged into a row whose offset is more than `--merge` from its own, or whose
    chainage is farther from its own than `--merge` plus a tenth of its range, rounded down.
-10. A merged row gives the place, lane and frame of its nearest sighting.
+10. A merged row gives the place, lane, frame and size of its nearest sighting.
+11. `--size` only adds its two columns. All the other cells, the order of the rows, and the rejections
+    are just as they are without it.
+12. A size is never negative.
 
 ## Other rules that a user would notice
 - A lane includes its left edge, so an offset on a boundary is in the lane to its right. The right
@@ -32,6 +39,8 @@ None.
 - The roll is about the camera's own line of sight, after it's pitched.
 - A gap in the log is interpolated across, however long it is.
 - Times are rounded to microseconds, and distances to millimeters. The lane goes by the rounded offset.
+- For a size, each end is rounded as a row's place is: from the camera, before the camera's offset is
+  added. The difference is taken after that.
 - Rejections keep the order of the detections, whatever their reasons. So do rows, without `--merge`.
 - A detection that's beyond the range limit, and also above the horizon or outside the log, is rejected
   for the horizon or the log. One that's exactly at the limit is kept.
