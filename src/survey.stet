@@ -24,6 +24,8 @@ pub fn PixelBox.bottom_center(self) -> Pixel {
   Pixel { x: (@left + @right) / 2.0, y: @bottom }
 }
 
+pub fn PixelBox.top_center(self) -> Pixel { Pixel { ..@bottom_center(), y: @top } }
+
 pub data Detection { frame: Text, time: Microseconds, box: PixelBox, label: Text }
 
 pub data Place { chainage_mm: Int, offset_mm: Int, lane: Lane, ahead_mm: Distance }
