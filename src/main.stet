@@ -22,6 +22,7 @@ data Options {
   max_range_mm: Limit?,  // reject a detection that's farther ahead or behind than this
   merge_mm: Limit?,  // print one row for each defect, merging sightings that are this close
   min_sightings: Limit?,  // with --merge, reject a defect that has fewer sightings than this
+  with_size: Bool,  // add the length and width of each row's box on the road
 } where min_sightings is none or merge_mm is not none, "--min-sightings needs --merge"
 
 type LaneWidths = List<lanes.Width> where it.size > 0
@@ -36,6 +37,7 @@ Options is cli.Cli {
   max_range_mm as "--max-range MM"
   merge_mm as "--merge MM"
   min_sightings as "--min-sightings N"
+  with_size as "--size"
 }
 
 table Problem   | exit_code: u8 {
@@ -116,7 +118,7 @@ fn run(options: Options) {
   claim if succeeds and options.merge_mm is none {
     any load_survey(_) returned survey {
       any inputs.parse_detections(_) returned found {
-        io.printed() == report.expected_csv(survey, found)
+        io.printed() == report.expected_csv(survey, found, options.with_size)
           and printed_errors() == report.expected_rejections(survey, found)
       }
     }
@@ -133,7 +135,8 @@ fn run(options: Options) {
             and list.is_true_to(survey, found, given)
             and list.keeps_frames_apart(found)
             and list.is_in_driving_order(survey.facing)
-            and io.printed() == report.expected_work_list(list.defects, found)
+            and io.printed()
+              == report.expected_work_list(survey, list.defects, found, options.with_size)
             and printed_errors() == report.expected_fates(list.fates, found)
         }
       }
@@ -145,17 +148,28 @@ fn run(options: Options) {
   if options.merge_mm is some(tolerance_mm) {
     rules = work_list.Rules { tolerance_mm, min_sightings: options.min_sightings else 1 }
     list = work_list.build(setup, detections, rules)
-    print(report.of_work_list(list, detections))
+    print(report.of_work_list(setup, list, detections, options.with_size))
   } else {
-    print(report.build(setup, detections))
+    print(report.build(setup, detections, options.with_size))
   }
 }
 
-fn main() -> u8 {
-  options = cli.read<Options>("locate-defects", reject_repeats: true) catch e {
-    return cli.report(e)
+fn read_options() -> Options {
+  options = cli.read<Options>("locate-defects", reject_repeats: true)
+
+  // reject_repeats lets a flag be repeated, and a List<Bool> would make --help say that it may be.
+  // A separate "--size" is never another option's value, but after "--" it's a file's name.
+  args = Env.args()
+  options_end = args.find_where(arg => arg == "--") else args.size
+  if args[..options_end].count(arg => arg == "--size") > 1 {
+    fail cli.invalid("locate-defects", "--size was given twice")
   }
 
+  options
+}
+
+fn main() -> u8 {
+  options = read_options() catch e { return cli.report(e) }
   run(options) catch e {
     return io.report(e.problem.exit_code, "locate-defects: {system.unquoted_line(e.message)}")
   }

@@ -4,6 +4,7 @@ part report_spec
 
 import csv
 import json
+import ./extent { Span }
 import ./survey { Detection, Place, Rejection, Survey }
 import ./work_list { Defect, Fate, WorkList }
 
@@ -13,6 +14,7 @@ type Meters = Decimal(3)
 
 const columns: List<Text> = ["chainage_m", "offset_mm", "lane", "frame", "ahead_m", "label"]
 const work_list_columns: List<Text> = columns + ["sightings"]
+const size_columns: List<Text> = ["length_mm", "width_mm"]
 
 // for_people would alter some frames' names, and quote every row that has a negative offset.
 fn new_writer() -> csv.Writer { csv.Writer.for_programs(',', line_ending: :lf) }
@@ -34,6 +36,16 @@ fn row(detection: Detection, place: Place) -> List<Text> {
     Meters.units(place.ahead_mm).text(),
     detection.label,
   ]
+}
+
+// The cell is empty if the span couldn't be measured, since any number would pass for a real one.
+fn span_cell(span: Span?) -> Text {
+  if span is some(mm) { "{mm}" } else { "" }
+}
+
+fn size_cells(survey: Survey, detection: Detection) -> List<Text> {
+  size = extent.measure(survey.camera, detection.box)
+  [span_cell(size.length_mm), span_cell(size.width_mm)]
 }
 
 // JSON's escapes are in UTF-16, which needs two units for a character above U+FFFF.
@@ -64,19 +76,23 @@ fn rejection_line(detection: Detection, rejection: Rejection) -> Text {
   "rejected: frame {frame}, pixel ({pixel.x}, {pixel.y}): {rejection.reason}\n"
 }
 
-pub fn build(survey: Survey, detections: [Detection]) -> Report {
-  claim result.csv.bytes == expected_csv(survey, detections)
+pub fn build(survey: Survey, detections: [Detection], with_size: Bool = false) -> Report {
+  claim result.csv.bytes == expected_csv(survey, detections, with_size)
   claim result.rejections.bytes == expected_rejections(survey, detections)
 
   var rows = new_writer(), rejections = ""
-  rows.write_row(columns)
+  rows.write_row(if with_size { columns + size_columns } else { columns })
   for at, detection in detections {
     invariant is_plain(rows)
-    invariant rows.pending_text() == expected_csv(survey, detections[..at])
+    invariant rows.pending_text() == expected_csv(survey, detections[..at], with_size)
     invariant rejections.bytes == expected_rejections(survey, detections[..at])
 
     match survey.locate(detection) {
-      :placed(place) => rows.write_row(row(detection, place))
+      :placed(place) => {
+        var cells = row(detection, place)
+        if with_size { cells += size_cells(survey, detection) }
+        rows.write_row(cells)
+      }
       :rejected(rejection) => rejections.add(rejection_line(detection, rejection))
     }
   }
@@ -90,17 +106,26 @@ fn defect_row(detection: Detection, defect: Defect) -> List<Text> {
   row(detection, defect.place) + ["{defect.sightings}"]
 }
 
-pub fn of_work_list(list: WorkList, detections: [Detection]) -> Report {
-  claim result.csv.bytes == expected_work_list(list.defects, detections)
+pub fn of_work_list(
+  survey: Survey,
+  list: WorkList,
+  detections: [Detection],
+  with_size: Bool,
+) -> Report {
+  claim result.csv.bytes == expected_work_list(survey, list.defects, detections, with_size)
   claim result.rejections.bytes == expected_fates(list.fates, detections)
 
   var rows = new_writer(), rejections = ""
-  rows.write_row(work_list_columns)
+  rows.write_row(if with_size { work_list_columns + size_columns } else { work_list_columns })
   for at, defect in list.defects {
     invariant is_plain(rows)
-    invariant rows.pending_text() == expected_work_list(list.defects[..at], detections)
+    invariant rows.pending_text()
+      == expected_work_list(survey, list.defects[..at], detections, with_size)
 
-    rows.write_row(defect_row(detections[defect.starter], defect))
+    nearest = detections[defect.starter]
+    var cells = defect_row(nearest, defect)
+    if with_size { cells += size_cells(survey, nearest) }
+    rows.write_row(cells)
   }
 
   for index, fate in list.fates {

@@ -2,9 +2,10 @@
 part of report
 
 // The header, and then each detection's row, in order.
-pub spec fn expected_csv(survey: Survey, detections: [Detection]) -> [u8] {
-  "chainage_m,offset_mm,lane,frame,ahead_m,label\n"
-    + detections.flat_map(detection => expected_row(survey, detection))
+pub spec fn expected_csv(survey: Survey, detections: [Detection], with_size: Bool) -> [u8] {
+  "chainage_m,offset_mm,lane,frame,ahead_m,label"
+    + header_ending(with_size)
+    + detections.flat_map(detection => expected_row(survey, detection, with_size))
 }
 
 pub spec fn expected_rejections(survey: Survey, detections: [Detection]) -> [u8] {
@@ -12,14 +13,14 @@ pub spec fn expected_rejections(survey: Survey, detections: [Detection]) -> [u8]
 }
 
 // No defect goes missing, and none is both sent to a repair gang and rejected.
-pub proof fn is_reported_once(survey: Survey, detection: Detection) {
-  claim expected_row(survey, detection).is_empty()
+pub proof fn is_reported_once(survey: Survey, detection: Detection, with_size: Bool) {
+  claim expected_row(survey, detection, with_size).is_empty()
     != expected_rejection(survey, detection).is_empty()
 }
 
-spec fn expected_row(survey: Survey, detection: Detection) -> [u8] {
+spec fn expected_row(survey: Survey, detection: Detection, with_size: Bool) -> [u8] {
   :placed(place) = survey.locate(detection) else return []
-  row_text(detection, place) + "\n"
+  row_text(detection, place) + row_ending(survey, detection, with_size)
 }
 
 spec fn expected_rejection(survey: Survey, detection: Detection) -> [u8] {
@@ -28,9 +29,15 @@ spec fn expected_rejection(survey: Survey, detection: Detection) -> [u8] {
 }
 
 // With --merge, the header, and then each defect's row, in order.
-pub spec fn expected_work_list(defects: [Defect], detections: [Detection]) -> [u8] {
-  "chainage_m,offset_mm,lane,frame,ahead_m,label,sightings\n"
-    + defects.flat_map(defect => expected_defect(detections, defect))
+pub spec fn expected_work_list(
+  survey: Survey,
+  defects: [Defect],
+  detections: [Detection],
+  with_size: Bool,
+) -> [u8] {
+  "chainage_m,offset_mm,lane,frame,ahead_m,label,sightings"
+    + header_ending(with_size)
+    + defects.flat_map(defect => expected_defect(survey, detections, defect, with_size))
 }
 
 // With --merge, a line for each detection whose fate is a rejection, in order.
@@ -38,9 +45,14 @@ pub spec fn expected_fates(fates: [Fate], detections: [Detection]) -> [u8] {
   range_list(0, fates.size).flat_map(index => expected_fate(fates, detections, index))
 }
 
-spec fn expected_defect(detections: [Detection], defect: Defect) -> [u8] {
+spec fn expected_defect(
+  survey: Survey,
+  detections: [Detection],
+  defect: Defect,
+  with_size: Bool,
+) -> [u8] {
   detection = detections.get(defect.starter) else return []
-  defect_text(detection, defect) + "\n"
+  defect_text(detection, defect) + row_ending(survey, detection, with_size)
 }
 
 spec fn expected_fate(fates: [Fate], detections: [Detection], index: Int) -> [u8] {
@@ -79,6 +91,21 @@ spec fn row_text(detection: Detection, place: Place) -> [u8] {
 
 spec fn defect_text(detection: Detection, defect: Defect) -> [u8] {
   row_text(detection, defect.place) + "," + cell(signed_decimal(defect.sightings))
+}
+
+// --size changes nothing but how the header and each row end.
+spec fn header_ending(with_size: Bool) -> [u8] {
+  if with_size { ",length_mm,width_mm\n" } else { "\n" }
+}
+
+spec fn row_ending(survey: Survey, detection: Detection, with_size: Bool) -> [u8] {
+  if not with_size { return "\n" }
+  size = extent.measure(survey.camera, detection.box)
+  "," + span_text(size.length_mm) + "," + span_text(size.width_mm) + "\n"
+}
+
+spec fn span_text(span: Span?) -> [u8] {
+  if span is some(mm) { cell(signed_decimal(mm)) } else { [] }
 }
 
 // A spec can only call code that may run out of memory through an optional, which is then none.
