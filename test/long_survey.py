@@ -1,6 +1,7 @@
 #!/usr/bin/env python3
 # Drives a ten-hour survey, photographs known defects, and checks that the built program, $PROGRAM,
-# puts each one back where it was. The log has a row for every frame, at 30 frames a second.
+# puts each one back where it was, with and without its size. The log has a row for every frame, at
+# 30 frames a second.
 import json
 import math
 import os
@@ -22,6 +23,24 @@ def photograph(ahead, right, drop):
             545 - x * math.sin(roll) + y * math.cos(roll))
 
 
+def on_road(x, y):
+    """Returns how far ahead and to the right a pixel is, or None if it's in the sky."""
+    pitch, roll = math.radians(PITCH), math.radians(ROLL)
+    across = (x - 955) * math.cos(roll) - (y - 545) * math.sin(roll)
+    down = (x - 955) * math.sin(roll) + (y - 545) * math.cos(roll)
+    dip = down * math.cos(pitch) + FOCAL_LENGTH * math.sin(pitch)
+    forward = FOCAL_LENGTH * math.cos(pitch) - down * math.sin(pitch)
+    return (round(HEIGHT * forward / dip), round(HEIGHT * across / dip)) if dip > 0 else None
+
+
+def size(left, top, right, bottom):
+    far, near = on_road((left + right) / 2, top), on_road((left + right) / 2, bottom)
+    one_side, other_side = on_road(left, bottom), on_road(right, bottom)
+    length = abs(far[0] - near[0]) if far else ""
+    width = abs(one_side[1] - other_side[1]) if one_side and other_side else ""
+    return f"{length},{width}"
+
+
 def lane(offset):
     if 0 <= offset < 3650:
         return "1"
@@ -36,6 +55,7 @@ with open("camera.json", "w") as camera:
 
 random.seed(1)
 rows, rejected_frames = ["chainage_m,offset_mm,lane,frame,ahead_m,label"], []
+sizes = ["length_mm,width_mm"]
 chainage = 600_000_000  # In millimeters, and falling.
 with open("log.csv", "w") as log, open("found.csv", "w") as found:
     log.write("time_s,chainage_m\n")
@@ -49,23 +69,35 @@ with open("log.csv", "w") as log, open("found.csv", "w") as found:
         ahead, offset = random.randrange(3000, 60_000), random.randrange(-2000, 9000)
         drop = HEIGHT if frame % 10 else random.choice([0, -1, -3000])
         x, y = photograph(ahead, offset - CAMERA_OFFSET, drop)
-        found.write(f"{frame},{time},{x - 20},{y - 15},{x + 20},{y}\n")
+
+        # Some boxes are so tall, or so wide, that they reach the sky.
+        height, half_width = 15 if frame % 7 else 2000, 20 if frame % 11 else 30_000
+        left, top, right = x - half_width, y - height, x + half_width
+        found.write(f"{frame},{time},{left},{top},{right},{y}\n")
         if drop > 0:
             rows.append(f"{(chainage - ahead) / 1000:.3f},{offset},{lane(offset)},{frame},{ahead / 1000:.3f},")
+            sizes.append(size(left, top, right, y))
         else:
             rejected_frames.append(str(frame))
 
-run = subprocess.run(
-    [os.environ["PROGRAM"], "--camera", "camera.json", "--log", "log.csv", "--lane", "3650",
-     "--lane", "3300", "--camera-offset", str(CAMERA_OFFSET), "found.csv"],
-    capture_output=True, text=True)
-assert run.returncode == 0, run.stderr[-500:]
 
-printed = run.stdout.splitlines()
-assert len(printed) == len(rows), (len(printed), len(rows))
-for got, expected in zip(printed, rows):
-    assert got == expected, (got, expected)
+def check(options, expected_rows):
+    run = subprocess.run(
+        [os.environ["PROGRAM"], "--camera", "camera.json", "--log", "log.csv", "--lane", "3650",
+         "--lane", "3300", "--camera-offset", str(CAMERA_OFFSET), *options, "found.csv"],
+        capture_output=True, text=True)
+    assert run.returncode == 0, run.stderr[-500:]
 
-rejections = run.stderr.splitlines()
-assert [line.split('"')[1] for line in rejections] == rejected_frames
-assert all(line.endswith("at or above the horizon") for line in rejections)
+    printed = run.stdout.splitlines()
+    assert len(printed) == len(expected_rows), (len(printed), len(expected_rows))
+    for got, expected in zip(printed, expected_rows):
+        assert got == expected, (got, expected)
+
+    rejections = run.stderr.splitlines()
+    assert [line.split('"')[1] for line in rejections] == rejected_frames
+    assert all(line.endswith("at or above the horizon") for line in rejections)
+    return rejections
+
+
+sized_rows = [f"{row},{cells}" for row, cells in zip(rows, sizes)]
+assert check([], rows) == check(["--size"], sized_rows)
