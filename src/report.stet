@@ -43,9 +43,31 @@ fn span_cell(span: Span?) -> Text {
   if span is some(mm) { "{mm}" } else { "" }
 }
 
-fn size_cells(survey: Survey, detection: Detection) -> List<Text> {
+fn finish_header(take names: List<Text>, with_size: Bool) -> List<Text> {
+  proved require names.size > 1
+  claim csv.format_row(result, result.size, ',') + "\n"
+    == csv.format_row(old names, (old names).size, ',') + header_ending(with_size)
+
+  if not with_size { return names }
+  proof more_cells_change_no_others(names, size_columns, names.size)
+  names + size_columns
+}
+
+fn finish_row(
+  take cells: List<Text>,
+  survey: Survey,
+  detection: Detection,
+  with_size: Bool,
+) -> List<Text> {
+  proved require cells.size > 1
+  claim csv.format_row(result, result.size, ',') + "\n"
+    == csv.format_row(old cells, (old cells).size, ',') + row_ending(survey, detection, with_size)
+
+  if not with_size { return cells }
   size = extent.measure(survey.camera, detection.box)
-  [span_cell(size.length_mm), span_cell(size.width_mm)]
+  added: List<Text> = [span_cell(size.length_mm), span_cell(size.width_mm)]
+  proof more_cells_change_no_others(cells, added, cells.size)
+  cells + added
 }
 
 // JSON's escapes are in UTF-16, which needs two units for a character above U+FFFF.
@@ -81,18 +103,15 @@ pub fn build(survey: Survey, detections: [Detection], with_size: Bool = false) -
   claim result.rejections.bytes == expected_rejections(survey, detections)
 
   var rows = new_writer(), rejections = ""
-  rows.write_row(if with_size { columns + size_columns } else { columns })
+  rows.write_row(finish_header(columns, with_size))
   for at, detection in detections {
     invariant is_plain(rows)
     invariant rows.pending_text() == expected_csv(survey, detections[..at], with_size)
     invariant rejections.bytes == expected_rejections(survey, detections[..at])
 
     match survey.locate(detection) {
-      :placed(place) => {
-        var cells = row(detection, place)
-        if with_size { cells += size_cells(survey, detection) }
-        rows.write_row(cells)
-      }
+      :placed(place) =>
+        rows.write_row(finish_row(row(detection, place), survey, detection, with_size))
       :rejected(rejection) => rejections.add(rejection_line(detection, rejection))
     }
   }
@@ -116,16 +135,14 @@ pub fn of_work_list(
   claim result.rejections.bytes == expected_fates(list.fates, detections)
 
   var rows = new_writer(), rejections = ""
-  rows.write_row(if with_size { work_list_columns + size_columns } else { work_list_columns })
+  rows.write_row(finish_header(work_list_columns, with_size))
   for at, defect in list.defects {
     invariant is_plain(rows)
     invariant rows.pending_text()
       == expected_work_list(survey, list.defects[..at], detections, with_size)
 
     nearest = detections[defect.starter]
-    var cells = defect_row(nearest, defect)
-    if with_size { cells += size_cells(survey, nearest) }
-    rows.write_row(cells)
+    rows.write_row(finish_row(defect_row(nearest, defect), survey, nearest, with_size))
   }
 
   for index, fate in list.fates {

@@ -108,6 +108,14 @@ spec fn span_text(span: Span?) -> [u8] {
   if span is some(mm) { cell(signed_decimal(mm)) } else { [] }
 }
 
+// A row of just one cell is left out, since it's quoted if that cell is empty.
+proof fn more_cells_change_no_others(cells: [Text], added: [Text], count: Int) {
+  require cells.size > 1, 0 <= count <= cells.size
+  claim csv.format_row(cells + added, count, ',') == csv.format_row(cells, count, ',')
+
+  if count > 0 { more_cells_change_no_others(cells, added, count - 1) }
+}
+
 // A spec can only call code that may run out of memory through an optional, which is then none.
 fn known_quote(frame: Str) -> Text? { quote_frame(frame) }
 fn known_digits(number: F64) -> Text? { "{number}" }

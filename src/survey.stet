@@ -24,7 +24,12 @@ pub fn PixelBox.bottom_center(self) -> Pixel {
   Pixel { x: (@left + @right) / 2.0, y: @bottom }
 }
 
-pub fn PixelBox.top_center(self) -> Pixel { Pixel { ..@bottom_center(), y: @top } }
+pub fn PixelBox.top_center(self) -> Pixel {
+  claim never panics
+  claim result.y == @top and ((result.x - @left) - (@right - result.x)).abs() <= 1e-5
+
+  Pixel { ..@bottom_center(), y: @top }
+}
 
 pub data Detection { frame: Text, time: Microseconds, box: PixelBox, label: Text }
 
