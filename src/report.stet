@@ -49,7 +49,6 @@ fn finish_header(take names: List<Text>, with_size: Bool) -> List<Text> {
     == csv.format_row(old names, (old names).size, ',') + header_ending(with_size)
 
   if not with_size { return names }
-  proof more_cells_change_no_others(names, size_columns, names.size)
   names + size_columns
 }
 
