@@ -69,6 +69,32 @@ Merging has its limits:
 - A sighting has to try each defect around it that shares its frame. Hundreds of boxes on one spot in
   every frame still take seconds, but tens of thousands under one frame's name are slow.
 
+## Each defect's size
+`--size` adds two columns at the end of the header and of each row, with or without `--merge`:
+
+    tmp/locate-defects --camera sample/camera.json --log sample/log.csv \
+      --lane 3650 --lane 3650 --camera-offset 1800 \
+      --merge 1000 --max-range 10000 --min-sightings 2 --size sample/sightings.csv
+
+The other cells, the order of the rows and the rejections stay as they were:
+
+    chainage_m,offset_mm,lane,frame,ahead_m,label,sightings,length_mm,width_mm
+    12013.596,1700,1,21,3.866,pothole,3,930,752
+    12029.406,3551,1,51,5.566,crack,2,1283,719
+
+`length_mm` runs along the road, from the box's bottom center to its top center. `width_mm` runs across
+it, from the bottom left corner to the bottom right. Each end is rounded to a millimeter first, and
+neither has a sign. A merged row has the size of the sighting that gives its place, even if another was
+larger. A defect that starts within `--max-range` and runs past it is measured in full.
+
+This is the size of the box. A loose box overstates the defect, and one that's cut off by the frame's
+edge understates it. Near the horizon a pixel covers many meters, so a top that's close to it gives a
+very great length.
+
+**An empty cell means that it couldn't be measured.** `length_mm` is empty if the box's top center is at
+or above the horizon. `width_mm` is empty if a bottom corner is, which can happen with a rolled camera.
+The row is still printed, so open its frame.
+
 ## What you supply
 The files are UTF-8, and sample/ has an example of each. Pixels count from the top left of the frame.
 
@@ -121,8 +147,14 @@ Proved:
     are as near.
   - A sighting is rejected as seen too few times just when its defect has fewer than `--min-sightings`.
   - The rows are in driving order.
+- With `--size`, the header and each row end in two more cells, and all of the above still holds:
+  - They're the length and width of the row's own box, or with `--merge`, of the sighting that gives its
+    place. Each is the difference between its two ends, which are projected and rounded as a place is.
+  - A size is never negative, and is never measured from a pixel at or above the horizon. Its cell is
+    empty just when one of its ends isn't on the road.
+  - Without `--merge`, all else that's printed is the same as without `--size`.
 - A rejection's frame has no line feed or carriage return in it.
-- Locating a detection never crashes.
+- Locating a detection never crashes, and nor does measuring it.
 
 The proofs start from the values that were read, and end where the text is handed to the system. They
 take the formulas in `Calibration.road_axes` and `Calibration.true_sight_line` as the meaning of a
@@ -140,6 +172,7 @@ Only tested:
   and that an invalid row is named by its line. Also the exit codes.
 - That a sighting does join a defect whenever it may, and joins the closest. That's compared with a slow
   model of the rules. Also that merging doesn't crash.
+- That `--size` doesn't change which sightings are merged. The code that merges isn't given the option.
 - That an option that's given twice is refused, other than `--lane`.
 - That wherever a log is cut off, the run is refused, or takes its chainages only from whole lines.
 - That a rejection's frame reads back exactly from its escapes, that other control characters and line
@@ -147,4 +180,4 @@ Only tested:
 - The examples above, as they're written here.
 - The whole program, on a simulated ten-hour survey of a million detections. That takes about a second
   and 250 MB. Merging a million, with a ten-minute stop, takes about two seconds and 310 MB. If few of
-  them merge, it's about four seconds and 450 MB.
+  them merge, it's about four seconds and 450 MB. `--size` adds less than a second, and no memory.
