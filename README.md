@@ -121,62 +121,67 @@ option or a file that can't be read, and 3 if output was lost. If the reader of 
 `head` does, it's 141.
 
 ## What's proved, and what's only tested
+The proofs start from the camera, log, detections and settings that the program holds once it has read
+them, and end where the text is handed to the system. That these match your files and options is only
+tested.
+
 Proved:
-- A pixel at or above the horizon that the calibration gives is rejected, and never placed. One that's
-  more than 1.01e-9 radians below it is placed, if its time is in the log and it's within any range
-  limit. If only its range is too great, it's rejected for that.
-- The pixel is the bottom center of the box. Its line of sight is within 1e-12 of what plain
-  trigonometry gives, and the defect is within half a millimeter of where that line meets the road,
-  both ahead and across. Near the horizon, a hair more is allowed for rounding.
+- A detection is located by one pixel, the bottom center of its box. If that's at or above the horizon,
+  it's rejected, and never placed.
+- A pixel below the horizon (by more than 1.01e-9 radians) is placed, if its time is in the log and it's
+  within any range limit. If only its range is too great, it's rejected for that.
+- A defect is within half a millimeter of where the pixel's line of sight meets the road, both ahead and
+  across, or a hair more near the horizon. That line is within 1e-12 of what plain trigonometry gives.
 - Chainage taken from the log between two timestamps lies between their chainages, and is within half
-  a millimeter of where a steady speed would put it. There's one for every time that the log covers,
-  and for no other.
+  a millimeter of where a steady speed would put it. Every time that the log covers has a chainage, and
+  no other time does.
 - An offset is in exactly one lane, by the lane widths, or else it's outside them all and is on the
   shoulder.
 - A defect's chainage is the camera's, moved by the distance ahead in the direction that the camera
   faces. That's `--facing` if you give it, and otherwise the one way that the log moves. Its offset is
   the camera's plus the distance across, and its lane is the one that its offset is in.
-- Without `--merge`, a run that succeeds prints each detection that it read exactly once, in order: as a
-  row with its own place, frame and label, or as a rejection with its own frame, pixel and reason.
+- Without `--merge`, a run that succeeds prints each detection exactly once, in order: as a row with its
+  own place, frame and label, or as a rejection with its own reason.
 - With `--merge`, in a run that succeeds:
   - Each detection is either counted in exactly one row, or rejected once, in order, with its own
-    frame, pixel and reason. A row's `sightings` is the number that are counted in it.
+    reason. A row's `sightings` is the number that are counted in it.
   - No two of a row's sightings have the same frame. Each has the row's label, and is no farther from
     the row's place than `--merge` allows.
   - A row has the place, lane and frame of its nearest sighting, or of the first in the file if several
     are as near.
-  - A sighting is rejected as seen too few times just when its defect has fewer than `--min-sightings`.
+  - A sighting is rejected as seen too few times if, and only if, its defect was given fewer sightings
+    than `--min-sightings`. That a defect is given all the sightings that it should have is only tested.
   - The rows are in driving order.
 - With `--size`, the header and each row end in two more cells, and all of the above still holds:
   - They're the length and width of the row's own box, or with `--merge`, of the sighting that gives its
     place. Each is the difference between its two ends, which are projected and rounded as a place is.
   - A size is never negative, and is never measured from a pixel at or above the horizon. Its cell is
-    empty just when one of its ends isn't on the road.
+    empty if, and only if, one of its ends isn't on the road.
   - Without `--merge`, all else that's printed is the same as without `--size`.
-- A rejection's frame has no line feed or carriage return in it.
+- A frame's name can't break a rejection's line with a line feed or a carriage return.
 - Locating a detection never crashes, and nor does measuring it.
 
-The proofs start from the values that were read, and end where the text is handed to the system. They
-take the formulas in `Calibration.road_axes` and `Calibration.true_sight_line` as the meaning of a
-calibration.
-
 Checked at run time:
-- The camera's rotation agrees with those formulas. The prover can't follow a sine, so each run checks
-  that once, and would stop before it printed anything. The first two proofs rest on that check.
+- The camera's rotation agrees with the formulas that say what pitch and roll mean
+  (`Calibration.road_axes` and `Calibration.true_sight_line`). Each run checks that once, and would stop
+  before it printed anything. What's proved about the horizon, places and sizes rests on that check.
 - The numbers that you supply are in range, as they're read.
 
 Only tested:
-- That those formulas are right and that check passes, by photographing known points and the horizon
-  with many cameras.
-- Reading the options and the files: that valid ones are accepted, that each row becomes one detection,
-  and that an invalid row is named by its line. Also the exit codes.
-- That a sighting does join a defect whenever it may, and joins the closest. That's compared with a slow
-  model of the rules. Also that merging doesn't crash.
-- That `--size` doesn't change which sightings are merged. The code that merges isn't given the option.
-- That an option that's given twice is refused, other than `--lane`.
+- That those formulas are right and that check passes, by simulating pictures of known points and of
+  the horizon with many cameras.
+- Reading the files: that valid ones are accepted, that each row becomes one detection with the same
+  values, and that an invalid row is named by its line.
 - That wherever a log is cut off, the run is refused, or takes its chainages only from whole lines.
-- That a rejection's frame reads back exactly from its escapes, that other control characters and line
-  separators are escaped too, and how its pixel is written.
+- Reading the options: that `--facing`, `--lane`, `--camera-offset` and `--max-range` are passed on as
+  you gave them, that valid options are accepted, and that only `--lane` may be given twice.
+- The exit codes.
+- That a sighting joins a defect whenever it may, and joins the closest, by comparison with a slow model
+  of the rules. So it isn't proved that a defect gets just one row, or that `--min-sightings` keeps every
+  defect that it should.
+- That merging doesn't crash, and that `--size` doesn't change which sightings are merged.
+- That a rejection shows the right frame and pixel, and escapes other control characters and line
+  separators too.
 - The examples above, as they're written here.
 - The whole program, on a simulated ten-hour survey of a million detections. That takes about a second
   and 250 MB. Merging a million, with a ten-minute stop, takes about two seconds and 310 MB. If few of
