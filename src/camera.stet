@@ -15,15 +15,20 @@ pub type FocalLength = F64 where 1.0 <= it <= 1e9, "must be from 1 to 1e9"
 pub type Pitch = F64 where -90.0 <= it <= 90.0, "must be from -90 to 90"
 pub type Roll = F64 where -180.0 <= it <= 180.0, "must be from -180 to 180"
 
+pub type FrameSide = Int where 1 <= it <= 1_000_000, "must be from 1 to 1000000"
+pub data FrameSize { width: FrameSide, height: FrameSide }
+
 pub data Calibration {
   height_mm: Height,
   pitch_down_deg: Pitch,
   roll_clockwise_deg: Roll,  // As seen from behind the camera.
   focal_length_px: FocalLength,
   principal_point_px: Pixel,
+  frame_size_px: FrameSize? = none,
 }
 
-pub Calibration is Json
+// A script that couldn't find the frame's size may write null, and that shouldn't go unnoticed.
+pub Calibration is Json { null_is_none = false }
 
 // The road's directions, in the camera's own axes.
 pub data RoadAxes { right: Vec3<F64>, up: Vec3<F64>, back: Vec3<F64> }

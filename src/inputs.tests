@@ -50,6 +50,37 @@ test "each number in a calibration may be at its limit, and not past it" {
   expect parse_calibration(calibration.replace(usual, past_limit)) fails Invalid { .. }
 }
 
+fn with_frame_size(size: Str) -> Text {
+  calibration.replace(`"height_mm"`, "\"frame_size_px\": {size}, \"height_mm\"")
+}
+
+test "a calibration may give the frame's size" {
+  expect parse_calibration(calibration).frame_size_px is none
+  expect parse_calibration(with_frame_size(`{"width": 1, "height": 1000000}`)).frame_size_px
+    == camera.FrameSize { width: 1, height: 1_000_000 }
+  expect parse_calibration(with_frame_size(`{"width": 1000000, "height": 1}`)).frame_size_px
+    == camera.FrameSize { width: 1_000_000, height: 1 }
+}
+
+test "the frame's size needs both sides, as whole numbers from 1 to 1000000" {
+  size = each(
+    `{"width": 1920}`,
+    `{"height": 1080}`,
+    `{"width": 0, "height": 1080}`,
+    `{"width": 1920, "height": 0}`,
+    `{"width": 1000001, "height": 1080}`,
+    `{"width": 1920, "height": 1000001}`,
+    `{"width": 1920.5, "height": 1080}`,
+    `{"width": 1920, "height": 1080.0}`,
+    `{"width": "1920", "height": 1080}`,
+    `{"width": 1920, "height": 1080, "top": 0}`,
+    `[1920, 1080]`,
+    `null`,
+  )
+  expect parse_calibration(with_frame_size(size)) fails Invalid { message }
+    and message.starts_with(`"frame_size_px`)
+}
+
 test "a log is rounded to microseconds and millimeters" {
   log =
     "chainage_m, speed, time_s\r\n-1.0006, 9, 0.03333333333333333\r\n1e9, 9, 1799308800.000001\r\n"
