@@ -31,6 +31,13 @@ pub fn PixelBox.top_center(self) -> Pixel {
   Pixel { ..@bottom_center(), y: @top }
 }
 
+// Whether there's more than a pixel of the picture on each side of the box, and below it, so that
+// the defect can't go on out of sight there. Without the frame's size, any box passes.
+pub spec fn Survey.sees_whole(self, box: PixelBox) -> Bool {
+  frame = @camera.calibration.frame_size_px else return true
+  1.0 < box.left and box.right < F64(frame.width - 1) and box.bottom < F64(frame.height - 1)
+}
+
 pub data Detection { frame: Text, time: Microseconds, box: PixelBox, label: Text }
 
 pub data Place { chainage_mm: Int, offset_mm: Int, lane: Lane, ahead_mm: Distance }
@@ -61,6 +68,9 @@ pub fn Survey.locate(self, detection: Detection) -> Outcome {
       result is :placed(_)
     }
   }
+
+  // Every row and every sighting starts as a place from here.
+  claim if result is :placed(_) { @sees_whole(detection.box) }
 
   claim if result is :placed(place) and seen is some(point) and logged is some(van) {
     place.ahead_mm == point.ahead_mm

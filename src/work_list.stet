@@ -102,6 +102,7 @@ pub fn build(survey: Survey, detections: [Detection], rules: Rules) -> WorkList 
   claim result.is_true_to(survey, detections, rules)
   claim result.keeps_frames_apart(detections)
   claim result.is_in_driving_order(survey.facing)
+  claim result.uses_only_whole_boxes(survey, detections)
   claim any merge.find_starters(_, outcomes, _) returned starters {
     every index, fate in result.fates {
       is_fate_of(fate, outcomes[index], starters[index], starters, rules.min_sightings)

@@ -64,6 +64,17 @@ pub spec fn WorkList.keeps_frames_apart(self, detections: [Detection]) -> Bool {
   }
 }
 
+// No row takes its place, its size or a sighting from a box that's cut off.
+spec fn WorkList.uses_only_whole_boxes(self, survey: Survey, detections: [Detection]) -> Bool {
+  (every defect in @defects {
+    defect.starter < detections.size and survey.sees_whole(detections[defect.starter].box)
+  })
+    and @fates.size == detections.size
+    and (every index, fate in @fates {
+      if fate is :counted(_) { survey.sees_whole(detections[index].box) }
+    })
+}
+
 spec fn may_come_before(first: Defect, second: Defect, facing: Facing) -> Bool {
   if first.place.chainage_mm != second.place.chainage_mm {
     (first.place.chainage_mm < second.place.chainage_mm) == (facing is :increasing)
