@@ -24,6 +24,8 @@
 11. `--size` only adds its two columns. All the other cells, the order of the rows, and the rejections
     are just as they are without it.
 12. A size is never negative.
+13. When the frame's size is given, no row takes its place, its size or a sighting from a box that's
+    cut off.
 
 ## Other rules that a user would notice
 - A lane includes its left edge, so an offset on a boundary is in the lane to its right. The right
@@ -53,8 +55,8 @@
   two labels. A frame's name is the same frame wherever it comes in the file, even at another time.
 - A rejection is one line, and gives its frame as a JSON string. Control characters and direction marks
   are escaped there, so it reads back exactly.
-- A box may stick out of the frame, but one with `left > right` or `top > bottom` is invalid. So is an
-  empty `frame`, a CSV without its header, and a log without rows.
+- A box that sticks out of the frame is valid input, but one with `left > right` or `top > bottom`
+  isn't. Nor is an empty `frame`, a CSV without its header, or a log without rows.
 - One invalid row stops the run before anything is printed, and the message gives its line.
 - A log's missing line ending is reported before any other fault in it, except text that isn't UTF-8.
   A last line of only spaces needs an ending too, and a CR alone isn't one.

@@ -29,6 +29,21 @@ Frames and labels are written exactly as they were given, less any spaces around
 start with `=` or hold control characters. A spreadsheet would run one that starts with `=` as a
 formula, so import those two columns as text.
 
+## Give the frame's size
+A defect that's leaving the picture gets a box that stops at the frame's edge, and so has the wrong
+place and size. To have such boxes rejected, add `"frame_size_px": {"width": 1920, "height": 1080}` to
+the calibration, as sample/camera.json does. Both are whole numbers from 1 to 1000000. If the hood hides
+the road, give a smaller height, which ends where the hood starts, and leave the principal point as it is.
+
+A detection is then rejected as `cut off by the frame's edge` if `left` is at most 1, `right` is at least
+the width less 1, or `bottom` is at least the height less 1. That holds whatever the options, but the
+horizon, the log and the range limit come first as reasons.
+
+- Without the frame's size, no box counts as cut off. With `--merge`, a pothole then tends to come out
+  too small, and a long defect gets several rows whose lengths overlap.
+- With it, a defect that's never seen whole gets no row. Look for those among the rejections.
+- The top doesn't count, so a box that runs off the top of the frame keeps its row, and is too short.
+
 ## A work list, with one row for each defect
 Start with `--merge 1000 --max-range 10000`. This example also drops what was seen only once:
 
@@ -48,7 +63,7 @@ and two rejections:
     rejected: frame "75", pixel (1067, 665): seen too few times
 
 A detection's range is its `ahead_m`, in millimeters and without any sign. A sighting is a detection
-that's placed, and is within any range limit. MM and N are whole numbers from 1 to 1000000.
+that's placed, within any range limit, and not cut off. MM and N are whole numbers from 1 to 1000000.
 
 | Option | What it does |
 |-|-|
@@ -87,9 +102,9 @@ it, from the bottom left corner to the bottom right. Each end is rounded to a mi
 neither has a sign. A merged row has the size of the sighting that gives its place, even if another was
 larger. A defect that starts within `--max-range` and runs past it is measured in full.
 
-This is the size of the box. A loose box overstates the defect, and one that's cut off by the frame's
-edge understates it. Near the horizon a pixel covers many meters, so a top that's close to it gives a
-very great length.
+This is the size of the box. A loose box overstates the defect, and one that the frame cuts off
+understates it, so give the frame's size. Near the horizon a pixel covers many meters, so a top that's
+close to it gives a very great length.
 
 **An empty cell means that it couldn't be measured.** `length_mm` is empty if the box's top center is at
 or above the horizon. `width_mm` is empty if a bottom corner is, which can happen with a rolled camera.
@@ -100,7 +115,7 @@ The files are UTF-8, and sample/ has an example of each. Pixels count from the t
 
 | Argument | What it is |
 |-|-|
-| `--camera FILE` | JSON with `height_mm`, `pitch_down_deg`, `roll_clockwise_deg` (seen from behind the camera), `focal_length_px` and `principal_point_px` (usually half the frame's width and height). |
+| `--camera FILE` | JSON with `height_mm`, `pitch_down_deg`, `roll_clockwise_deg` (seen from behind the camera), `focal_length_px`, `principal_point_px` (usually half the frame's width and height), and optionally `frame_size_px`. |
 | `--log FILE` | A CSV with the columns `time_s` and `chainage_m`, which is the camera's own chainage. Each row is later than the one before. |
 | `--lane MM` | A lane's width. Give one for each lane, from left to right. |
 | `--camera-offset MM` | How far the camera is to the right of the lane line. It holds for the whole run, so a lane change needs a run of its own. |
@@ -128,8 +143,11 @@ tested.
 Proved:
 - A detection is located by one pixel, the bottom center of its box. If that's at or above the horizon,
   it's rejected, and never placed.
-- A pixel below the horizon (by more than 1.01e-9 radians) is placed, if its time is in the log and it's
-  within any range limit. If only its range is too great, it's rejected for that.
+- A pixel below the horizon (by more than 1.01e-9 radians) is placed, if its time is in the log, it's
+  within any range limit and its box isn't cut off. Otherwise it's rejected for the first of those that
+  it fails.
+- When the frame's size is given, no row takes its place, its size or a sighting from a box that's
+  within a pixel of the frame's left, right or bottom edge, or past it.
 - A defect is within half a millimeter of where the pixel's line of sight meets the road, both ahead and
   across, or a hair more near the horizon. That line is within 1e-12 of what plain trigonometry gives.
 - Chainage taken from the log between two timestamps lies between their chainages, and is within half
@@ -182,6 +200,8 @@ Only tested:
 - That merging doesn't crash, and that `--size` doesn't change which sightings are merged.
 - That a rejection shows the right frame and pixel, and escapes other control characters and line
   separators too.
+- That with the frame's size, potholes and long cracks on a simulated drive each get one row, with their
+  true chainage and length.
 - The examples above, as they're written here.
 - The whole program, on a simulated ten-hour survey of a million detections. That takes about a second
   and 250 MB. Merging a million, with a ten-minute stop, takes about two seconds and 310 MB. If few of

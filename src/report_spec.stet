@@ -129,6 +129,7 @@ spec fn rejection_text(detection: Detection, rejection: Rejection) -> [u8] {
     :horizon => "at or above the horizon"
     :outside_log => "its time is outside the log"
     :beyond_range => "beyond the range limit"
+    :cut_off => "cut off by the frame's edge"
     :too_few_sightings => "seen too few times"
   }
 

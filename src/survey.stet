@@ -1,5 +1,5 @@
 // Puts the camera, the log and the lanes together, to find where a detection is on the road.
-import ./camera { Camera, Coordinate, Distance, Pixel }
+import ./camera { Camera, Coordinate, Distance, FrameSize, Pixel }
 import ./chainage { Facing, Microseconds, Millimeters, Track }
 import ./lanes { Lane }
 
@@ -31,6 +31,10 @@ pub fn PixelBox.top_center(self) -> Pixel {
   Pixel { ..@bottom_center(), y: @top }
 }
 
+fn PixelBox.is_cut_off(self, frame: FrameSize) -> Bool {
+  @left <= 1.0 or @right >= F64(frame.width - 1) or @bottom >= F64(frame.height - 1)
+}
+
 // Whether there's more than a pixel of the picture on each side of the box, and below it, so that
 // the defect can't go on out of sight there. Without the frame's size, any box passes.
 pub spec fn Survey.sees_whole(self, box: PixelBox) -> Bool {
@@ -46,6 +50,7 @@ pub table Rejection | reason: Str {
   horizon           | "at or above the horizon"
   outside_log       | "its time is outside the log"
   beyond_range      | "beyond the range limit"
+  cut_off           | "cut off by the frame's edge"
   too_few_sightings | "seen too few times"
 }
 
@@ -64,8 +69,10 @@ pub fn Survey.locate(self, detection: Detection) -> Outcome {
   claim if seen is some(point) and logged is not none {
     if @max_range_mm is some(limit) and not (-limit <= point.ahead_mm <= limit) {
       result == :rejected(:beyond_range)
-    } else {
+    } else if @sees_whole(detection.box) {
       result is :placed(_)
+    } else {
+      result == :rejected(:cut_off)
     }
   }
 
@@ -83,6 +90,10 @@ pub fn Survey.locate(self, detection: Detection) -> Outcome {
   camera_chainage = @track.chainage_at(detection.time) else return :rejected(:outside_log)
   if @max_range_mm is some(limit) and point.ahead_mm.abs() > limit {
     return :rejected(:beyond_range)
+  }
+
+  if @camera.calibration.frame_size_px is some(frame) and detection.box.is_cut_off(frame) {
+    return :rejected(:cut_off)
   }
 
   chainage_mm = match @facing {
