@@ -652,6 +652,28 @@ test "the log and the range limit outrank the frame's edge, and a cut-off box is
   })
 }
 
+fn jump_at(line: Int) -> CommandResult {
+  failure(
+    1,
+    "log.csv: line {line}: chainage jumps from the row before, by more than 100 m and at more than 100 m a second",
+  )
+}
+
+test "a log whose chainage jumps is refused, even with --facing, or with no frame near the jump"
+    with scenarios {
+  (logged, line) = each(
+    (sample_log.replace("0,12000", "0,0"), 3),
+    (sample_log.replace("2,12028.1", "\n2,0"), 5),
+    (sample_log.replace("3,12042.6", "3,120426"), 5),
+  )
+  facing = each("", "--facing increasing", "--facing decreasing")
+  with_tool(() => {
+    write_file("camera.json", sample_calibration)
+    expect run_on(facing, ["15,0.5,880,600,1010,655,pothole"], logged) == jump_at(line)
+    expect run_on(facing, [], logged) == jump_at(line)
+  })
+}
+
 // Changes one byte of the text, or truncates it there.
 fn damage(text: Str, position: u16, new_byte: u8?) -> List<u8> {
   var bytes = copy text.bytes
