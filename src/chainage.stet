@@ -7,10 +7,20 @@ pub type Millimeters = Int where -1_000_000_000_000 <= it <= 1_000_000_000_000
 // Where the camera was at one moment.
 pub data Fix { time: Microseconds, chainage: Millimeters }
 
+// Whether chainage changes by at most 100 m, or else at no more than 100 m a second. A small change
+// may come at any speed, since a logger can correct itself between two rows that are close in time.
+spec fn is_believable(from: Fix, to: Fix) -> Bool {
+  distance_mm = (to.chainage - from.chainage).abs()
+  distance_mm <= 100_000 or distance_mm * 1_000_000 <= 100_000 * (to.time - from.time)
+}
+
 pub type Track { pub readonly fixes: List<Fix> = [] }
   claim every later in 0..@fixes.size {
     every earlier in 0..later { @fixes[earlier].time < @fixes[later].time }
   }
+
+  // All chainage comes from a Track, so none comes from a log that jumps.
+  claim every i in 1..@fixes.size { is_believable(@fixes[i - 1], @fixes[i]) }
 
 pub fn Track.new() -> Track { Track {} }
 

@@ -97,6 +97,48 @@ test "a log needs rows, in order of time" {
   }
 }
 
+// A move from one row to the next. Many are at 100 m or at 100 m a second, or just to either side.
+type Notch = Int where 0 <= it <= 4
+type Nudge = Int where -1 <= it <= 1
+data Leg { distance: Notch, extra_mm: Nudge, duration: Notch, extra_us: Nudge, is_backward: Bool }
+
+test "a log is read in full, or else refused at its first jump" (legs: List<Leg>) {
+  var fixes: List<Fix> = [Fix { time: 0, chainage: 0 }], first_jump_line: Int? = none
+  for index, leg in legs {
+    distance_mm = [1, 50_000, 100_000, 200_000, 12_000_000][leg.distance] + leg.extra_mm
+    duration_us = [2, 500_000, 1_000_000, 2_000_000, 120_000_000][leg.duration] + leg.extra_us
+    fixes.push(Fix {
+      time: fixes[index].time + duration_us,
+      chainage: fixes[index].chainage + if leg.is_backward { -distance_mm } else { distance_mm },
+    })
+
+    meters_a_second = F64(1000 * distance_mm) / F64(duration_us)
+    if first_jump_line is none and distance_mm > 100_000 and meters_a_second > 100.0 {
+      first_jump_line = index + 3
+    }
+  }
+
+  rows = fixes.map(fix => "{F64(fix.time) / 1e6},{F64(fix.chainage) / 1e3}\n")
+  log = "time_s,chainage_m\n{rows.join("")}"
+  if first_jump_line is some(line) {
+    expect parse_log(log) fails Invalid { message }
+      and message.starts_with("line {line}: chainage jumps from the row before")
+  } else {
+    expect parse_log(log).fixes == fixes
+  }
+}
+
+test "a jump goes by the rounded values, and exactly 100 m or 100 m a second isn't one" {
+  (at_limit, past_limit) = each(
+    ("0.001,100.0004", "0.001,100.0006"),
+    ("0.001,-100.0004", "0.001,-100.0006"),
+    ("2,200.0004", "2,200.0006"),
+    ("1.9999996,-200", "1.9999994,-200"),
+  )
+  expect parse_log("time_s,chainage_m\n0,0\n{at_limit}\n") succeeds
+  expect parse_log("time_s,chainage_m\n0,0\n{past_limit}\n") fails Invalid { .. }
+}
+
 test "an empty log has no last line to blame" {
   expect parse_log("") fails Invalid { message: "the header has no column named time_s" }
 }
