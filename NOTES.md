@@ -26,6 +26,8 @@
 12. A size is never negative.
 13. When the frame's size is given, no row takes its place, its size or a sighting from a box that's
     cut off.
+14. No chainage comes from a log that jumps from one row to the next, either way, by more than 100 m
+    and at more than 100 m a second.
 
 ## Other rules that a user would notice
 - A lane includes its left edge, so an offset on a boundary is in the lane to its right. The right
@@ -39,6 +41,8 @@
   was backing up, and a defect is still in front of the camera. A log can't tell backing up from driving
   the other way, so there's no warning either if a van only backs up and `--facing` isn't given.
 - The roll is about the camera's own line of sight, after it's pitched.
+- A jump makes the whole log invalid, even if no detection is near it in time. A row that's also no
+  later than the one before is reported for its time.
 - A gap in the log is interpolated across, however long it is.
 - Times are rounded to microseconds, and distances to millimeters. The lane goes by the rounded offset.
 - For a size, each end is rounded as a row's place is: from the camera, before the camera's offset is

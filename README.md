@@ -131,6 +131,12 @@ the line: delete it, or end it if it's whole. Empty lines after the last row are
 and the detections need no final line ending, so a cut-off file of detections isn't noticed, unless
 what's left of its last row is invalid.
 
+A log is also invalid where chainage jumps from one row to the next, either way, by more than 100 m and
+at more than 100 m a second, as when a logger writes `0,0` before it has a fix. That goes by the times
+and chainages once they're rounded to microseconds and millimeters, and exactly 100 of either is fine.
+The message gives the later row's line, though the earlier row may be the wrong one. `--facing` doesn't
+excuse a jump. If the road's own chainage starts again there, split the log.
+
 The exit code is 0 even if some detections were rejected. It's 1 for invalid input, 2 for a wrong
 option or a file that can't be read, and 3 if output was lost. If the reader of the rows stops early, as
 `head` does, it's 141.
@@ -153,6 +159,7 @@ Proved:
 - Chainage taken from the log between two timestamps lies between their chainages, and is within half
   a millimeter of where a steady speed would put it. Every time that the log covers has a chainage, and
   no other time does.
+- No chainage comes from a log that jumps by more than 100 m and at more than 100 m a second.
 - An offset is in exactly one lane, by the lane widths, or else it's outside them all and is on the
   shoulder.
 - A defect's chainage is the camera's, moved by the distance ahead in the direction that the camera
@@ -190,6 +197,7 @@ Only tested:
   the horizon with many cameras.
 - Reading the files: that valid ones are accepted, that each row becomes one detection with the same
   values, and that an invalid row is named by its line.
+- That a log with a jump stops the run, and that its message gives the line.
 - That wherever a log is cut off, the run is refused, or takes its chainages only from whole lines.
 - Reading the options: that `--facing`, `--lane`, `--camera-offset` and `--max-range` are passed on as
   you gave them, that valid options are accepted, and that only `--lane` may be given twice.

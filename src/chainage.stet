@@ -24,14 +24,33 @@ pub type Track { pub readonly fixes: List<Fix> = [] }
 
 pub fn Track.new() -> Track { Track {} }
 
-// Returns false if the fix isn't later than all the others.
-pub fn Track.add(edit self, fix: Fix) -> Bool {
-  claim result == every earlier in old @fixes { earlier.time < fix.time }
-  claim @fixes == if result { old @fixes + [fix] } else { old @fixes }
+const max_step_mm = 100_000
+const microseconds_per_mm_at_top_speed = 10
 
-  if @fixes.last() is some(latest) and latest.time >= fix.time { return false }
+fn is_jump(from: Fix, to: Fix) -> Bool {
+  distance_mm = (to.chainage - from.chainage).abs()
+  distance_mm > max_step_mm and to.time - from.time < distance_mm * microseconds_per_mm_at_top_speed
+}
+
+pub type BadFix = not_later | jump
+
+pub fn Track.add(edit self, fix: Fix) {
+  claim if not (every earlier in old @fixes { earlier.time < fix.time }) {
+    fails BadFix.not_later
+  } else if (old @fixes).last() is some(previous) and not is_believable(previous, fix) {
+    fails BadFix.jump
+  } else {
+    succeeds
+  }
+
+  claim @fixes == if succeeds { old @fixes + [fix] } else { old @fixes }
+
+  if @fixes.last() is some(latest) {
+    if latest.time >= fix.time { fail BadFix.not_later }
+    if is_jump(latest, fix) { fail BadFix.jump }
+  }
+
   @fixes.push(fix)
-  true
 }
 
 pub spec fn is_between(value: Int, one_end: Int, other_end: Int) -> Bool {

@@ -1,6 +1,6 @@
 fn track_of(fixes: [(Microseconds, Millimeters)]) -> Track {
   var track = Track.new()
-  for (time, chainage) in fixes { expect track.add(Fix { time, chainage }) }
+  for (time, chainage) in fixes { track.add(Fix { time, chainage }) }
   track
 }
 
@@ -30,7 +30,7 @@ test "the widest span doesn't overflow" {
 
 test "a fix that's out of order, or repeats a time, is refused" {
   var track = track_of([(5, 70)])
-  expect not track.add(Fix { time: each(4, 5), chainage: 80 })
+  expect track.add(Fix { time: each(4, 5), chainage: each(80, 900_000) }) fails :not_later
   expect track.fixes.size == 1
 }
 

@@ -111,8 +111,14 @@ pub fn parse_log(text: Str) -> Track {
   var track = Track.new()
   for_each_row<LogRow>(text, [], (row, line) => {
     fix = Fix { time: to_microseconds(row.time_s), chainage: to_millimeters(row.chainage_m) }
-    if not track.add(fix) {
-      fail Invalid { message: "line {line}: time_s must be later than in the row before" }
+    track.add(fix) catch e {
+      reason = match e {
+        :not_later => "time_s must be later than in the row before"
+        :jump =>
+          "chainage jumps from the row before, by more than 100 m and at more than 100 m a second"
+      }
+
+      fail Invalid { message: "line {line}: {reason}" }
     }
   })
 

@@ -7,8 +7,8 @@ import ./survey { Detection, PixelBox, Survey }
 // wide. The van drives from chainage 1,000 m to 1,200 m in the first 10 seconds.
 pub fn level_survey() -> Survey {
   var track = Track.new()
-  expect track.add(Fix { time: 0, chainage: 1_000_000 })
-  expect track.add(Fix { time: 10_000_000, chainage: 1_200_000 })
+  track.add(Fix { time: 0, chainage: 1_000_000 })
+  track.add(Fix { time: 10_000_000, chainage: 1_200_000 })
   camera = Camera.new(Calibration {
     height_mm: 1500.0,
     pitch_down_deg: 0.0,
