@@ -674,6 +674,41 @@ test "a log whose chainage jumps is refused, even with --facing, or with no fram
   })
 }
 
+const too_low = `camera.json: "height_mm": must be from 300 to 1e6`
+const too_narrow = "--lane: must be at least 500 mm (see --help)"
+
+test "a height in meters is invalid input" with scenarios {
+  with_tool(() => {
+    write_file("camera.json", sample_calibration.replace("1400", "1.4"))
+    expect run_on("", ["42,1.4,1290,520,1420,570,crack"], sample_log) == failure(1, too_low)
+  })
+}
+
+test "a lane in meters is a wrong option, and no file is read" with scenarios {
+  with_tool(() => {
+    command = "{files} --lane 4 --lane 4 --camera-offset 2 found.csv"
+    expect run_command(command) == failure(2, too_narrow)
+
+    for file in InputFile.all { remove_file(file.path) }
+    expect run_command(command) == failure(2, too_narrow)
+  })
+}
+
+test "a height of 300, a lane of 500, a step of 100 m and 100 m a second are all allowed"
+    with scenarios {
+  with_tool(() => {
+    write_file("camera.json", calibration.replace("1500", "300"))
+    write_file("log.csv", "time_s,chainage_m\n0,12000\n0.5,12100\n10.5,13100\n")
+    found = ["6,0.25,940,630,980,640,crack", "165,5.5,1040,630,1080,640,crack"]
+    write_file("found.csv", detections_header + lines(found))
+    expect run_command("{files} --lane 500 --lane 3650 --camera-offset 250 found.csv")
+      == CommandResult {
+        stdout: header
+          + lines(["12053.000,250,1,6,3.000,crack", "12603.000,550,2,165,3.000,crack"]),
+      }
+  })
+}
+
 // Changes one byte of the text, or truncates it there.
 fn damage(text: Str, position: u16, new_byte: u8?) -> List<u8> {
   var bytes = copy text.bytes
