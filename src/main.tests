@@ -709,6 +709,40 @@ test "a height of 300, a lane of 500, a step of 100 m and 100 m a second are all
   })
 }
 
+// A size on a real van or road, in millimeters.
+type MountHeight = Int where 300 <= it <= 5000
+type RoadLane = Int where 500 <= it <= 8000
+type RoadLanes = List<RoadLane> where 1 <= it.size <= 4
+
+test "any real height and lanes are taken in millimeters, and refused if one is in meters" (
+  height_mm: MountHeight,
+  widths_mm: RoadLanes,
+  position: u8,
+) with scenarios {
+  in_mm = widths_mm.map(width => "--lane {width}")
+  wrong = Int(position) % widths_mm.size
+  var one_in_meters = copy in_mm
+  one_in_meters[wrong] = "--lane {widths_mm[wrong].ceil_div(1000)}"
+  others = "{files} --camera-offset 0 found.csv"
+
+  with_tool(() => {
+    write_file("camera.json", calibration.replace("1500", "{height_mm}"))
+    expect run_command("{in_mm.join(" ")} {others}").exit_code == 0
+    expect run_command("{one_in_meters.join(" ")} {others}") == failure(2, too_narrow)
+
+    write_file("camera.json", calibration.replace("1500", "{F64(height_mm) / 1000.0}"))
+    expect run_command("{in_mm.join(" ")} {others}") == failure(1, too_low)
+  })
+}
+
+test "a height or a lane that's just under its least is refused" with scenarios {
+  with_tool(() => {
+    expect run_command("{setup} --lane 499 found.csv") == failure(2, too_narrow)
+    write_file("camera.json", calibration.replace("1500", "299.999"))
+    expect run_command("{setup} found.csv") == failure(1, too_low)
+  })
+}
+
 // Changes one byte of the text, or truncates it there.
 fn damage(text: Str, position: u16, new_byte: u8?) -> List<u8> {
   var bytes = copy text.bytes
