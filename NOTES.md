@@ -67,6 +67,6 @@
 - Unknown CSV columns are ignored, even if they share a name, but a column that's read may not come
   twice. An unknown name in the calibration is invalid.
 - A `frame_size_px` of `null` is invalid, and so is a side that's written with a point, as in `1920.0`.
-- Pitch is within ±90° and roll within ±180°. To keep the arithmetic in range, height is above 0 and at
-  most 1 km, focal length is from 1 to 1e9, pixels are within ±1e9, chainage and the camera's offset
-  are within ±1e9 m, and times are within ±4e12 s.
+- Pitch is within ±90° and roll within ±180°. To keep the arithmetic in range, height is at most 1 km,
+  focal length is from 1 to 1e9, pixels are within ±1e9, chainage and the camera's offset are within
+  ±1e9 m, and times are within ±4e12 s.

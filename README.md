@@ -115,12 +115,15 @@ The files are UTF-8, and sample/ has an example of each. Pixels count from the t
 
 | Argument | What it is |
 |-|-|
-| `--camera FILE` | JSON with `height_mm`, `pitch_down_deg`, `roll_clockwise_deg` (seen from behind the camera), `focal_length_px`, `principal_point_px` (usually half the frame's width and height), and optionally `frame_size_px`. |
+| `--camera FILE` | JSON with `height_mm` (at least 300), `pitch_down_deg`, `roll_clockwise_deg` (seen from behind the camera), `focal_length_px`, `principal_point_px` (usually half the frame's width and height), and optionally `frame_size_px`. |
 | `--log FILE` | A CSV with the columns `time_s` and `chainage_m`, which is the camera's own chainage. Each row is later than the one before. |
-| `--lane MM` | A lane's width. Give one for each lane, from left to right. |
+| `--lane MM` | A lane's width, at least 500. Give one for each lane, from left to right. |
 | `--camera-offset MM` | How far the camera is to the right of the lane line. It holds for the whole run, so a lane change needs a run of its own. |
 | `--facing increasing` or `decreasing` | How chainage runs in front of the camera. Without it, the van is taken to drive forward, so give it if the van was backing up, or if the log moves both ways or not at all. If the van turned around, split the log there instead. |
 | `DETECTIONS` | A CSV with the columns `frame`, `time_s` (on the log's clock), `left`, `top`, `right`, `bottom`, and optionally `label`. `-` reads standard input. |
+
+The least height and width are there to catch meters that were given for millimeters. Nothing catches
+that in `--camera-offset`, `--merge` or `--max-range`.
 
 Only `--lane` may be repeated. Any other option that's given twice is a wrong option, even with the same
 value, and no file is read.

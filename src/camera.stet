@@ -9,8 +9,9 @@ import extra/space
 pub type Coordinate = F64 where -1e9 <= it <= 1e9, "must be from -1e9 to 1e9"
 pub data Pixel { x: Coordinate, y: Coordinate }
 
-// These ranges are far beyond any dashcam. They keep every distance within an Int.
-pub type Height = F64 where 0.0 < it <= 1e6, "must be above 0, and at most 1e6"
+// The least height keeps meters from passing for millimeters. Otherwise these ranges are far beyond
+// any dashcam, and keep every distance within an Int.
+pub type Height = F64 where 300.0 <= it <= 1e6, "must be from 300 to 1e6"
 pub type FocalLength = F64 where 1.0 <= it <= 1e9, "must be from 1 to 1e9"
 pub type Pitch = F64 where -90.0 <= it <= 90.0, "must be from -90 to 90"
 pub type Roll = F64 where -180.0 <= it <= 180.0, "must be from -180 to 180"

@@ -89,7 +89,7 @@ test "a point on the road is found again from its picture" (
 
 // Any camera that a van might carry. Far beyond these ranges, a pixel's own rounding moves its
 // point by more than a millimeter, so a round trip couldn't be exact.
-type RealHeight = F64 where 100.0 <= it <= 10_000.0
+type RealHeight = F64 where 300.0 <= it <= 10_000.0
 type RealFocalLength = F64 where 50.0 <= it <= 20_000.0
 type RealCenter = F64 where -10_000.0 <= it <= 10_000.0
 

@@ -18,7 +18,7 @@ test "a calibration is read" {
 
 test "a calibration that's impossible or misspelled is refused" {
   expect parse_calibration(calibration.replace("1500", "0")) fails Invalid {
-    message: `"height_mm": must be above 0, and at most 1e6`,
+    message: `"height_mm": must be from 300 to 1e6`,
   }
 
   expect parse_calibration(calibration.replace("8.5", "91")) fails Invalid {
@@ -36,6 +36,7 @@ test "an unknown name in a calibration is refused, even if nothing is missing" {
 
 test "each number in a calibration may be at its limit, and not past it" {
   (usual, at_limit, past_limit) = each(
+    ("1500", "300", "299.9"),
     ("1500", "1e6", "1000000.1"),
     ("8.5", "90", "90.1"),
     ("8.5", "-90", "-90.1"),

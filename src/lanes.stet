@@ -1,7 +1,8 @@
 // Says which lane a lateral offset is in. Offsets are in millimeters to the right of the lane line,
 // which is the left edge of lane 1.
 
-pub type Width = Int where it >= 1, "must be at least 1 mm"
+// The least width keeps meters from passing for millimeters.
+pub type Width = Int where it >= 500, "must be at least 500 mm"
 
 pub type Lane = numbered(Int) | shoulder
 

@@ -14,7 +14,7 @@ test "widths may add up to more than an Int holds" {
   expect lane_at(widths, Int.min_value()) == :shoulder
 }
 
-type NarrowWidth = Int where 1 <= it <= 5
+type NarrowWidth = Int where 500 <= it <= 504
 
 test "matches a road that's painted a millimeter at a time" (widths: List<NarrowWidth>) {
   var painted = List<Lane>()

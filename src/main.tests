@@ -99,7 +99,7 @@ test "invalid input is named, and nothing is printed for the rows before it" wit
 
     write_file("camera.json", calibration.replace("1500", "-1500"))
     expect run_command("{setup} found.csv")
-      == failure(1, `camera.json: "height_mm": must be above 0, and at most 1e6`)
+      == failure(1, `camera.json: "height_mm": must be from 300 to 1e6`)
   })
 }
 
