@@ -743,6 +743,24 @@ test "a height or a lane that's just under its least is refused" with scenarios 
   })
 }
 
+test "a column named Label keeps a crack and a pothole apart" with scenarios {
+  with_tool(() => {
+    write_file("camera.json", sample_calibration)
+    write_file(
+      "log.csv",
+      sample_log.replace("time_s,chainage_m", each("time_s,chainage_m", "Time_s,CHAINAGE_M")),
+    )
+    write_file("found.csv", lines([
+      "frame,time_s,left,top,right,bottom,Label",
+      "15,0.5,887,612,1007,654,crack",
+      "21,0.7,836,740,1043,813,pothole",
+    ]))
+    expect run_command(
+      "{files} --lane 3650 --lane 3650 --camera-offset 1800 --merge 1000 found.csv"
+    ) == work_list_of(["12013.595,1702,1,15,6.645,crack,1", "12013.596,1700,1,21,3.866,pothole,1"])
+  })
+}
+
 // Changes one byte of the text, or truncates it there.
 fn damage(text: Str, position: u16, new_byte: u8?) -> List<u8> {
   var bytes = copy text.bytes
