@@ -323,3 +323,52 @@ test "a row keeps its line, whatever unknown columns there are" (
     message: "a row has a different number of cells than the header, on line {line}",
   }
 }
+
+// Makes a letter a capital if its bit is set. The bits repeat along a long text.
+fn with_capitals(text: Str, bits: u64) -> Text {
+  var changed = ""
+  for at in 0..text.size {
+    letter = text[at..at + 1]
+    changed.add(if ((bits >> (at % 64)) & 1) == 1 { letter.upper_ascii() } else { Text(letter) })
+  }
+
+  changed
+}
+
+test "the case of a column's name changes nothing that's read, and cells keep their own" (
+  capitals: u64,
+  extras: List<ExtraColumn>,
+) {
+  log_names = with_capitals("id,time_s,chainage_m,id", capitals)
+  expect parse_log(with_extras(log_names, "7,1,20,8", extras)).fixes
+    == [Fix { time: 1_000_000, chainage: 20_000 }]
+
+  names = with_capitals("id,id,label,{header}", capitals)
+  box = PixelBox { left: 2.0, top: 3.0, right: 4.0, bottom: 5.0 }
+  expect parse_detections(with_extras(names, "7,8,Crack,A,1,2,3,4,5", extras))
+    == [Detection { frame: "A", time: 1_000_000, box, label: "Crack" }]
+}
+
+test "the case of a column's name changes no refusal, so one that's read can't come twice" (
+  capitals: u64,
+) {
+  (names, cells) = each(
+    ("label,label,{header}", "a,b,a,1,2,3,4,5"),
+    ("top,{header}", "3,a,1,2,3,4,5"),
+    ("frame,time_s,left,top,right\n", "a,1,2,3,4"),
+    (header, "a,1,2,3,x,5"),
+  )
+  expect parse_detections(names + cells) fails Invalid { message: usual }
+    and parse_detections(with_capitals(names, capitals) + cells) fails Invalid { message }
+    and message == usual
+  expect parse_log("{with_capitals("time_s,time_s,chainage_m", capitals)}\n1,2,3\n") fails Invalid {
+    ..,
+  }
+}
+
+test "only the letters A to Z match in either case" {
+  // Unicode's rules would take the long s for an S, and the dotless i for an I.
+  expect parse_log("{each("time_\u{17f}", "t\u{131}me_s")},chainage_m\n1,2\n") fails Invalid {
+    message: "the header has no column named time_s",
+  }
+}
