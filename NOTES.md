@@ -28,6 +28,7 @@
     cut off.
 14. No chainage comes from a log that jumps from one row to the next, either way, by more than 100 m
     and at more than 100 m a second.
+15. The case of a column's name never changes an answer.
 
 ## Other rules that a user would notice
 - A lane includes its left edge, so an offset on a boundary is in the lane to its right. The right

@@ -122,6 +122,9 @@ The files are UTF-8, and sample/ has an example of each. Pixels count from the t
 | `--facing increasing` or `decreasing` | How chainage runs in front of the camera. Without it, the van is taken to drive forward, so give it if the van was backing up, or if the log moves both ways or not at all. If the van turned around, split the log there instead. |
 | `DETECTIONS` | A CSV with the columns `frame`, `time_s` (on the log's clock), `left`, `top`, `right`, `bottom`, and optionally `label`. `-` reads standard input. |
 
+In both CSV files, a column's name matches whatever the case of its letters A to Z, so `label` beside
+`Label` is a column that comes twice, which is invalid. Cells are compared exactly.
+
 The least height and width are there to catch meters that were given for millimeters. Nothing catches
 that in `--camera-offset`, `--merge` or `--max-range`.
 
@@ -200,6 +203,7 @@ Only tested:
   the horizon with many cameras.
 - Reading the files: that valid ones are accepted, that each row becomes one detection with the same
   values, and that an invalid row is named by its line.
+- That the case of a column's name never changes an answer.
 - That a log with a jump stops the run, and that its message gives the line.
 - That wherever a log is cut off, the run is refused, or takes its chainages only from whole lines.
 - Reading the options: that `--facing`, `--lane`, `--camera-offset` and `--max-range` are passed on as

@@ -36,6 +36,9 @@ fn to_millimeters(meters: Meters) -> Millimeters {
   (RoundedMeters.from_float(meters, :half_even) else panic("Meters is in range")).units
 }
 
+// A heading names the same column whatever its case, and whatever spaces are around it.
+fn column_name(heading: Str) -> Text { heading.trim().lower_ascii() }
+
 // Returns the header's names and where it ends, or none if it's missing or malformed.
 fn read_header(text: Str) -> (List<Text>, Int)? {
   var reader = csv.line_reader(','), size = 0
@@ -43,7 +46,7 @@ fn read_header(text: Str) -> (List<Text>, Int)? {
   for line in text.split_inclusive('\n') {
     size += line.size
     match reader.add_line(line) {
-      :row => return (reader.row.map(name => Text(name.trim())), size)
+      :row => return (reader.row.map(heading => column_name(heading)), size)
       :need_input => {}
       :invalid(_) => return none
     }
@@ -74,7 +77,7 @@ fn for_each_row<Row: csv.Csv + Owned>(
   {
     erased = erase_unknown_names<Row>(text)
     var reader = csv.named_reader(erased else text, ',')
-    reader.rename_columns(name => name.trim())
+    reader.rename_columns(column_name)
 
     // Otherwise an empty file, or the wrong one, could pass for a road with no defects.
     for name in csv.column_names<Row>() {
