@@ -1,11 +1,7 @@
 # Notes
 
 ## Open questions about the spec
-- What's the size of a box that reaches the horizon? `--size` measures to the top center and the bottom
-  corners, and these can be at or above the horizon though the bottom center is on the road. Rule 1
-  gives such a pixel no distance, and rule 11 keeps the row and allows no new rejection. So for now,
-  `length_mm` is empty if the top center is there, and `width_mm` if either bottom corner is. The other
-  cell is still filled in.
+None.
 
 ## Rules that must always hold
 1. A pixel at or above the horizon is never placed on the road, and no size is measured from one.
@@ -29,6 +25,9 @@
 14. No chainage comes from a log that jumps from one row to the next, either way, by more than 100 m
     and at more than 100 m a second.
 15. The case of a column's name never changes an answer.
+16. A box whose bottom center is on the road isn't rejected for reaching the horizon. Its `length_mm`
+    is empty if its top center is at or above the horizon, and its `width_mm` if either bottom corner
+    is. The other cell is still filled in.
 
 ## Other rules that a user would notice
 - A lane includes its left edge, so an offset on a boundary is in the lane to its right. The right

@@ -103,8 +103,7 @@ neither has a sign. A merged row has the size of the sighting that gives its pla
 larger. A defect that starts within `--max-range` and runs past it is measured in full.
 
 This is the size of the box. A loose box overstates the defect, and one that the frame cuts off
-understates it, so give the frame's size. Near the horizon a pixel covers many meters, so a top that's
-close to it gives a very great length.
+understates it, so give the frame's size.
 
 **An empty cell means that it couldn't be measured.** `length_mm` is empty if the box's top center is at
 or above the horizon. `width_mm` is empty if a bottom corner is, which can happen with a rolled camera.
@@ -134,8 +133,7 @@ value, and no file is read.
 The log's last line has to have a line ending (LF or CRLF), even if it looks whole, since a logger that
 stops in the middle of `3,12000` can leave `3,120`. Otherwise the log is invalid, and the message gives
 the line: delete it, or end it if it's whole. Empty lines after the last row are fine. The calibration
-and the detections need no final line ending, so a cut-off file of detections isn't noticed, unless
-what's left of its last row is invalid.
+and the detections need no final line ending.
 
 A log is also invalid where chainage jumps from one row to the next, either way, by more than 100 m and
 at more than 100 m a second, as when a logger writes `0,0` before it has a fix. That goes by the times
@@ -146,6 +144,21 @@ excuse a jump. If the road's own chainage starts again there, split the log.
 The exit code is 0 even if some detections were rejected. It's 1 for invalid input, 2 for a wrong
 option or a file that can't be read, and 3 if output was lost. If the reader of the rows stops early, as
 `head` does, it's 141.
+
+## Limits that come with no warning
+- **A cut-off file of detections isn't noticed,** unless what's left of its last row is invalid. A time
+  that's cut from `2.9` to `2.` misplaces that defect, and a label that's cut short gives it another row.
+- **`--facing` is obeyed even if the log contradicts it.** The wrong one puts every defect on the wrong
+  side of the van along the road. Once it's given, a turn in the log isn't noticed either.
+- **A gap in the log is bridged at a steady speed, however long it is.** A defect that was seen during
+  the gap could really be anywhere along it. A wrong row isn't noticed unless it makes a jump.
+- **Near the horizon, places and sizes have no cap,** and a pixel covers many meters. `--max-range`
+  rejects a far place, but a near box whose top is just under the horizon can be kilometers long.
+- **A frame is known only by its name.** If the numbers restart with each clip, `--merge` can give one
+  defect several rows, so put the clip in the name too. If `frame` is only the video's name, none of that
+  video's detections merge with each other.
+- **Sizes need a camera that's roughly upright.** The more it's rolled, the less a box's height runs
+  along the road. On its side, with a roll of 90, every length is 0.
 
 ## What's proved, and what's only tested
 The proofs start from the camera, log, detections and settings that the program holds once it has read
