@@ -178,7 +178,8 @@ Proved:
 - Chainage taken from the log between two timestamps lies between their chainages, and is within half
   a millimeter of where a steady speed would put it. Every time that the log covers has a chainage, and
   no other time does.
-- No chainage comes from a log that jumps by more than 100 m and at more than 100 m a second.
+- The log that chainage is taken from never jumps by more than 100 m and at more than 100 m a second.
+  That a file with a jump is refused as a whole is only tested.
 - An offset is in exactly one lane, by the lane widths, or else it's outside them all and is on the
   shoulder.
 - A defect's chainage is the camera's, moved by the distance ahead in the direction that the camera

@@ -25,7 +25,7 @@ pub type Track { pub readonly fixes: List<Fix> = [] }
 pub fn Track.new() -> Track { Track {} }
 
 const max_step_mm = 100_000
-const microseconds_per_mm_at_top_speed = 10
+const microseconds_per_mm_at_top_speed = 10  // That's 100 m a second.
 
 fn is_jump(from: Fix, to: Fix) -> Bool {
   distance_mm = (to.chainage - from.chainage).abs()
