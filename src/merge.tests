@@ -73,7 +73,8 @@ test "a sighting joins the closest defect, and in a tie the one that was started
   expect starters_of(defects + [seen("b", 0, 0, 3)], 500) == [0, 1, 1]
 }
 
-// The ticket's rules, word for word. Keep it apart from the code that it checks.
+// The rules of merging in README.md and NOTES.md, followed in the slowest and plainest way. Keep it
+// apart from the code that it checks.
 fn model(file: [Seen?], tolerance_mm: Int) -> List<Size?> {
   var waiting = List<(Size, Seen)>()
   for index, entry in file {
