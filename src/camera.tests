@@ -1,12 +1,4 @@
-fn dashcam(pitch: F64, roll: F64) -> Camera {
-  Camera.new(Calibration {
-    height_mm: 1500.0,
-    pitch_down_deg: pitch,
-    roll_clockwise_deg: roll,
-    focal_length_px: 1000.0,
-    principal_point_px: Pixel { x: 960.0, y: 540.0 },
-  })
-}
+import ./samples { dashcam }
 
 test "a level camera sees by similar triangles" {
   expect dashcam(0.0, 0.0).project(Pixel { x: 1060.0, y: 690.0 })

@@ -1,10 +1,5 @@
 import ./camera { Calibration }
-import ./samples { level_survey }
-
-fn dashcam(pitch: F64, roll: F64) -> Camera {
-  level = level_survey().camera.calibration
-  Camera.new(Calibration { ..level, pitch_down_deg: pitch, roll_clockwise_deg: roll })
-}
+import ./samples { dashcam }
 
 fn box_of(left: F64, top: F64, right: F64, bottom: F64) -> PixelBox {
   PixelBox { left, top, right, bottom }

@@ -1,3 +1,5 @@
+import ./samples { with_frame_size }
+
 const calibration = `
   {"height_mm": 1500, "pitch_down_deg": 8.5, "roll_clockwise_deg": -1,
    "focal_length_px": 1000, "principal_point_px": {"x": 960, "y": 540}}
@@ -51,16 +53,14 @@ test "each number in a calibration may be at its limit, and not past it" {
   expect parse_calibration(calibration.replace(usual, past_limit)) fails Invalid { .. }
 }
 
-fn with_frame_size(size: Str) -> Text {
-  calibration.replace(`"height_mm"`, "\"frame_size_px\": {size}, \"height_mm\"")
-}
-
 test "a calibration may give the frame's size" {
   expect parse_calibration(calibration).frame_size_px is none
-  expect parse_calibration(with_frame_size(`{"width": 1, "height": 1000000}`)).frame_size_px
-    == camera.FrameSize { width: 1, height: 1_000_000 }
-  expect parse_calibration(with_frame_size(`{"width": 1000000, "height": 1}`)).frame_size_px
-    == camera.FrameSize { width: 1_000_000, height: 1 }
+
+  tall = with_frame_size(calibration, `{"width": 1, "height": 1000000}`)
+  expect parse_calibration(tall).frame_size_px == camera.FrameSize { width: 1, height: 1_000_000 }
+
+  wide = with_frame_size(calibration, `{"width": 1000000, "height": 1}`)
+  expect parse_calibration(wide).frame_size_px == camera.FrameSize { width: 1_000_000, height: 1 }
 }
 
 test "the frame's size needs both sides, as whole numbers from 1 to 1000000" {
@@ -78,7 +78,7 @@ test "the frame's size needs both sides, as whole numbers from 1 to 1000000" {
     `[1920, 1080]`,
     `null`,
   )
-  expect parse_calibration(with_frame_size(size)) fails Invalid { message }
+  expect parse_calibration(with_frame_size(calibration, size)) fails Invalid { message }
     and message.starts_with(`"frame_size_px`)
 }
 

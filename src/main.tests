@@ -1,5 +1,6 @@
 // These tests run the real main on a simulated machine.
 import server/scenarios { CommandResult, remove_file, run_command, start_command, write_file }
+import ./samples { with_frame_size }
 
 // The camera is level, so a pixel that's 150 below the center is 10 m ahead, where a pixel is 10 mm
 // wide.
@@ -549,10 +550,6 @@ const sample_calibration = `
   `
 
 const sample_log = "time_s,chainage_m\n0,12000\n1,12013.9\n2,12028.1\n3,12042.6\n"
-
-fn with_frame_size(camera: Str) -> Text {
-  camera.replace(`"height_mm"`, `"frame_size_px": {"width": 1920, "height": 1080}, "height_mm"`)
-}
 
 test "a pothole that leaves the picture keeps the place and size of its last whole box"
     with scenarios {

@@ -1,4 +1,4 @@
-import ./samples { level_survey, pothole }
+import ./samples { dashcam, level_survey, pothole }
 
 test "a defect is placed by the bottom center of its box, though the top is in the sky" {
   expect level_survey().locate(pothole("a", 5, 1160.0, 690.0)) == :placed(Place {
@@ -35,8 +35,7 @@ test "a detection may be at the range limit, and either other reason outranks it
 }
 
 test "the range limit holds behind the camera too" {
-  looking_down =
-    Camera.new(camera.Calibration { ..level_survey().camera.calibration, pitch_down_deg: 90.0 })
+  looking_down = dashcam(90.0, 0.0)
   survey = Survey { ..level_survey(), camera: looking_down, max_range_mm: 600 }
   expect survey.locate(pothole("a", 5, 960.0, 940.0)) is :placed(Place { ahead_mm: -600, .. })
   expect survey.locate(pothole("a", 5, 960.0, 941.0)) == :rejected(:beyond_range)
