@@ -9,18 +9,50 @@ const calibration = `
    "focal_length_px": 1000, "principal_point_px": {"x": 960, "y": 540}}
   `
 
-const log = "time_s,chainage_m\n0,1000\n10,1200\n"
+// The van drives up the chainage at 10 m/s.
+const log = "time_s,chainage_m\n0,12000\n10,12100\n"
+
 const detections_header = "frame,time_s,left,top,right,bottom,label\n"
 const detections = "{detections_header}150,5,1100,650,1220,690,pothole\n"
 
+table InputFile   | path: Str     | contents: Str {
+  camera_file     | "camera.json" | calibration
+  log_file        | "log.csv"     | log
+  detections_file | "found.csv"   | detections
+}
+
+// The same drive, down the chainage.
+const falling_log = "time_s,chainage_m\n0,12100\n10,12000\n"
+
+// These are as in sample/, but without the frame's size.
+const sample_calibration = `
+  {"height_mm": 1400, "pitch_down_deg": 6, "roll_clockwise_deg": 1.5,
+   "focal_length_px": 1100, "principal_point_px": {"x": 960, "y": 540}}
+  `
+
+const sample_log = "time_s,chainage_m\n0,12000\n1,12013.9\n2,12028.1\n3,12042.6\n"
+
 const files = "--camera camera.json --log log.csv"
-const setup = "{files} --lane 3600 --lane 3000 --camera-offset 1800"
+const setup = "{files} --lane 3650 --lane 3650 --camera-offset 1800"
 const merging = "{setup} --merge 1000"
 const header = "chainage_m,offset_mm,lane,frame,ahead_m,label\n"
 
+// Runs the scene on a machine that has the tool, and the three files above.
 fn with_tool(scene: fn()) {
   given: [(Str, [u8])] = [("camera.json", calibration), ("log.csv", log), ("found.csv", detections)]
   scenarios.run(main, autostart: false, files: given, scene)
+}
+
+fn remove_input_files() {
+  for file in InputFile.all { remove_file(file.path) }
+}
+
+fn lines(texts: [Str]) -> Text { "{texts.join("\n")}\n" }
+
+// Runs the tool on these rows of detections, with `options` added to the usual ones.
+fn run_on(options: Str, rows: [Str]) -> CommandResult {
+  write_file("found.csv", detections_header + lines(rows))
+  run_command("{setup} {options} found.csv")
 }
 
 fn failure(exit_code: u8, message: Str) -> CommandResult {
@@ -29,7 +61,7 @@ fn failure(exit_code: u8, message: Str) -> CommandResult {
 
 test "detections are read from a file, or from standard input" with scenarios {
   with_tool(() => {
-    expected = CommandResult { stdout: "{header}1110.000,3800,2,150,10.000,pothole\n" }
+    expected = CommandResult { stdout: "{header}12060.000,3800,2,150,10.000,pothole\n" }
     expect run_command("{setup} found.csv") == expected
     expect run_command("{setup} -", input: detections) == expected
     expect run_command("{setup} -", input: "\u{feff}{detections.replace("\n", "\r\n")}") == expected
@@ -40,7 +72,7 @@ test "a rejection goes to standard error, and the other defects are still placed
   with_tool(() => {
     input = "{detections_header}7,1,950,500,970,540,crack\n8,1,950,650,970,690,crack\n"
     expect run_command("{setup} -", input: input) == CommandResult {
-      stdout: "{header}1030.000,1800,1,8,10.000,crack\n",
+      stdout: "{header}12020.000,1800,1,8,10.000,crack\n",
       stderr: "rejected: frame \"7\", pixel (960, 540): at or above the horizon\n",
     }
   })
@@ -49,7 +81,7 @@ test "a rejection goes to standard error, and the other defects are still placed
 test "the van may drive on the shoulder" with scenarios {
   with_tool(() => {
     expect run_command("{files} --lane 3600 --camera-offset -2001 found.csv")
-      == CommandResult { stdout: "{header}1110.000,-1,shoulder,150,10.000,pothole\n" }
+      == CommandResult { stdout: "{header}12060.000,-1,shoulder,150,10.000,pothole\n" }
   })
 }
 
@@ -178,7 +210,7 @@ test "an option that's given twice is refused, before any file is read" with sce
     expect run_command("{others} {first} {second} found.csv") == refused
     expect run_command("{second} {others} found.csv {first}") == refused
 
-    for file in InputFile.all { remove_file(file.path) }
+    remove_input_files()
     expect run_command("{others} {first} {second} found.csv") == refused
   })
 }
@@ -194,21 +226,10 @@ test "each --lane adds a lane, even one of the same width" with scenarios {
   with_tool(() => {
     write_file("log.csv", "time_s,chainage_m\n0,11958\n1,11972\n2,11986\n3,12000\n")
     write_file("found.csv", "{detections_header}75,2.5,1940,770,1980,790,=crack\n")
-    expect run_command("{files} --lane 3650 --lane 3650 --camera-offset 1800 --lane 3650 found.csv")
+    expect run_command("{setup} --lane 3650 found.csv")
       == CommandResult { stdout: "{header}11999.000,7800,3,75,6.000,=crack\n" }
   })
 }
-
-// The van drives at 10 m/s, along two lanes of the same width.
-const rising_log = "time_s,chainage_m\n0,12000\n10,12100\n"
-
-fn run_on(options: Str, rows: [Str], logged: Str = rising_log) -> CommandResult {
-  write_file("log.csv", logged)
-  write_file("found.csv", "{detections_header}{rows.join("\n")}\n")
-  run_command("{files} --lane 3650 --lane 3650 --camera-offset 1800 {options} found.csv")
-}
-
-fn lines(texts: [Str]) -> Text { "{texts.join("\n")}\n" }
 
 test "--max-range rejects what's farther, and leaves the other rows as they were" with scenarios {
   with_tool(() => {
@@ -297,7 +318,8 @@ test "facing down the chainage, the work list runs down it too" with scenarios {
       "48,1.6,1040,895,1080,915,pothole",
       "30,1,940,670,980,690,pothole",
     ]
-    expect run_on("--merge 500", found, "time_s,chainage_m\n0,12100\n10,12000\n") == work_list_of([
+    write_file("log.csv", falling_log)
+    expect run_on("--merge 500", found) == work_list_of([
       "12080.000,1400,1,45,5.000,pothole,1",
       "12080.000,2200,1,48,4.000,pothole,2",
       "12024.000,1800,1,210,6.000,crack,2",
@@ -362,7 +384,7 @@ test "two boxes in one frame don't add up to two sightings" with scenarios {
 
 test "--min-sightings without --merge is a wrong option, and no file is read" with scenarios {
   with_tool(() => {
-    for file in InputFile.all { remove_file(file.path) }
+    remove_input_files()
     expect run_command("{setup} --min-sightings {each(1, 2)} found.csv")
       == failure(2, "--min-sightings needs --merge (see --help)")
   })
@@ -375,7 +397,7 @@ test "a limit is a whole number from 1 to 1000000, or else no file is read" with
       expect run_command("{others} {option} {value} found.csv").exit_code == 0
     }
 
-    for file in InputFile.all { remove_file(file.path) }
+    remove_input_files()
     for value in ["0", "-1", "1000001", "99999999999999999999", "1.5", "1e3", "0x10", "1_0", ""] {
       outcome = run_command("{others} {option}={value} found.csv")
       expect outcome.exit_code == 2 and outcome.stdout == ""
@@ -414,7 +436,8 @@ test "a size has no sign when facing down the chainage, and a flat box has one o
       "60,2,910,915,1010,915,crack",
       "90,3,960,840,960,915,crack",
     ]
-    expect run_on("--size", found, "time_s,chainage_m\n0,12100\n10,12000\n") == sized([
+    write_file("log.csv", falling_log)
+    expect run_on("--size", found) == sized([
       "12085.000,-700,shoulder,30,5.000,edge break,1000,500",
       "12076.000,1800,1,60,4.000,crack,0,400",
       "12066.000,1800,1,90,4.000,crack,1000,0",
@@ -490,7 +513,7 @@ test "the header has the size's columns even if there are no rows" with scenario
 
 test "--size given twice, or with a value, is a wrong option, and no file is read" with scenarios {
   with_tool(() => {
-    for file in InputFile.all { remove_file(file.path) }
+    remove_input_files()
     expect run_command("--size {setup} --size found.csv")
       == failure(2, "--size was given twice (see --help)")
     expect run_command("{setup} --size={each("true", "false", "1", "")} found.csv")
@@ -502,7 +525,7 @@ test "a file that's named --size isn't a second --size" with scenarios {
   with_tool(() => {
     write_file("--size", detections)
     expect run_command("{setup} --size -- --size")
-      == sized(["1110.000,3800,2,150,10.000,pothole,3636,1200"])
+      == sized(["12060.000,3800,2,150,10.000,pothole,3636,1200"])
   })
 }
 
@@ -543,25 +566,18 @@ test "--size changes nothing but the last two cells, which have no sign" (
   })
 }
 
-// The camera and the log of README.md's examples.
-const sample_calibration = `
-  {"height_mm": 1400, "pitch_down_deg": 6, "roll_clockwise_deg": 1.5,
-   "focal_length_px": 1100, "principal_point_px": {"x": 960, "y": 540}}
-  `
-
-const sample_log = "time_s,chainage_m\n0,12000\n1,12013.9\n2,12028.1\n3,12042.6\n"
-
 test "a pothole that leaves the picture keeps the place and size of its last whole box"
     with scenarios {
   with_tool(() => {
     write_file("camera.json", with_frame_size(sample_calibration))
+    write_file("log.csv", sample_log)
     found = [
       "9,0.3,1619,683,1832,718,pothole",
       "12,0.4,1838,769,1920,832,pothole",
       "15,0.5,1157,938,1488,1076,pothole",
       "16,0.533,1194,1033,1617,1080,pothole",
     ]
-    expect run_on("--merge 1000 --max-range 10000 --size", found, sample_log) == CommandResult {
+    expect run_on("--merge 1000 --max-range 10000 --size", found) == CommandResult {
       stdout: lines([
         sized_merged_header,
         "12008.988,5214,2,9,4.818,pothole,1,623,895",
@@ -578,12 +594,13 @@ test "a pothole that leaves the picture keeps the place and size of its last who
 test "a long defect gets one row, though its box slides along the frame's bottom" with scenarios {
   with_tool(() => {
     write_file("camera.json", with_frame_size(sample_calibration))
+    write_file("log.csv", sample_log)
     found = [
       "12,0.4,816,699,1121,858,pothole",
       "15,0.5,724,792,1227,1080,pothole",
       "18,0.6,416,974,1584,1080,pothole",
     ]
-    expect run_on("--merge 1000 --max-range 10000 --size", found, sample_log) == CommandResult {
+    expect run_on("--merge 1000 --max-range 10000 --size", found) == CommandResult {
       stdout: lines([sized_merged_header, "12009.003,1801,1,12,3.443,pothole,1,2076,990"]),
       stderr: lines([
         `rejected: frame "15", pixel (975.5, 1080): cut off by the frame's edge`,
@@ -666,8 +683,9 @@ test "a log whose chainage jumps is refused, even with --facing, or with no fram
   facing = each("", "--facing increasing", "--facing decreasing")
   with_tool(() => {
     write_file("camera.json", sample_calibration)
-    expect run_on(facing, ["15,0.5,880,600,1010,655,pothole"], logged) == jump_at(line)
-    expect run_on(facing, [], logged) == jump_at(line)
+    write_file("log.csv", logged)
+    expect run_on(facing, ["15,0.5,880,600,1010,655,pothole"]) == jump_at(line)
+    expect run_on(facing, []) == jump_at(line)
   })
 }
 
@@ -677,7 +695,8 @@ const too_narrow = "--lane: must be at least 500 mm (see --help)"
 test "a height in meters is invalid input" with scenarios {
   with_tool(() => {
     write_file("camera.json", sample_calibration.replace("1400", "1.4"))
-    expect run_on("", ["42,1.4,1290,520,1420,570,crack"], sample_log) == failure(1, too_low)
+    write_file("log.csv", sample_log)
+    expect run_on("", ["42,1.4,1290,520,1420,570,crack"]) == failure(1, too_low)
   })
 }
 
@@ -686,7 +705,7 @@ test "a lane in meters is a wrong option, and no file is read" with scenarios {
     command = "{files} --lane 4 --lane 4 --camera-offset 2 found.csv"
     expect run_command(command) == failure(2, too_narrow)
 
-    for file in InputFile.all { remove_file(file.path) }
+    remove_input_files()
     expect run_command(command) == failure(2, too_narrow)
   })
 }
@@ -752,9 +771,8 @@ test "a column named Label keeps a crack and a pothole apart" with scenarios {
       "15,0.5,887,612,1007,654,crack",
       "21,0.7,836,740,1043,813,pothole",
     ]))
-    expect run_command(
-      "{files} --lane 3650 --lane 3650 --camera-offset 1800 --merge 1000 found.csv"
-    ) == work_list_of(["12013.595,1702,1,15,6.645,crack,1", "12013.596,1700,1,21,3.866,pothole,1"])
+    expect run_command("{merging} found.csv")
+      == work_list_of(["12013.595,1702,1,15,6.645,crack,1", "12013.596,1700,1,21,3.866,pothole,1"])
   })
 }
 
@@ -764,12 +782,6 @@ fn damage(text: Str, position: u16, new_byte: u8?) -> List<u8> {
   index = Int(position) % bytes.size
   if new_byte is some(byte) { bytes[index] = byte } else { bytes.truncate(index) }
   bytes
-}
-
-table InputFile   | path: Str     | contents: Str {
-  camera_file     | "camera.json" | calibration
-  log_file        | "log.csv"     | log
-  detections_file | "found.csv"   | detections
 }
 
 test "a damaged file is read or refused, and never causes a crash" (
