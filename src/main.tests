@@ -35,7 +35,6 @@ const sample_log = "time_s,chainage_m\n0,12000\n1,12013.9\n2,12028.1\n3,12042.6\
 const files = "--camera camera.json --log log.csv"
 const setup = "{files} --lane 3650 --lane 3650 --camera-offset 1800"
 const merging = "{setup} --merge 1000"
-const header = "chainage_m,offset_mm,lane,frame,ahead_m,label\n"
 
 // Runs the scene on a machine that has the tool, and the three files above.
 fn with_tool(scene: fn()) {
@@ -47,21 +46,32 @@ fn remove_input_files() {
   for file in InputFile.all { remove_file(file.path) }
 }
 
-fn lines(texts: [Str]) -> Text { "{texts.join("\n")}\n" }
+fn lines(texts: [Str]) -> Text { texts.map(text => "{text}\n").join("") }
 
 // Runs the tool on these rows of detections, with `options` added to the usual ones.
 fn run_on(options: Str, rows: [Str]) -> CommandResult {
-  write_file("found.csv", detections_header + lines(rows))
+  write_file("found.csv", "{detections_header}{rows.join("\n")}\n")
   run_command("{setup} {options} found.csv")
 }
 
+const header = "chainage_m,offset_mm,lane,frame,ahead_m,label"
+const merged_header = "{header},sightings"
+const sized_header = "{header},length_mm,width_mm"
+const sized_merged_header = "{merged_header},length_mm,width_mm"
+
+// A run that exits with 0, and prints just these lines.
+fn success(columns: Str, rows: [Str], rejections: [Str] = []) -> CommandResult {
+  CommandResult { stdout: lines([columns] + rows), stderr: lines(rejections) }
+}
+
+// A run that prints just its message.
 fn failure(exit_code: u8, message: Str) -> CommandResult {
   CommandResult { exit_code, stderr: "locate-defects: {message}\n" }
 }
 
 test "detections are read from a file, or from standard input" with scenarios {
   with_tool(() => {
-    expected = CommandResult { stdout: "{header}12060.000,3800,2,150,10.000,pothole\n" }
+    expected = success(header, ["12060.000,3800,2,150,10.000,pothole"])
     expect run_command("{setup} found.csv") == expected
     expect run_command("{setup} -", input: detections) == expected
     expect run_command("{setup} -", input: "\u{feff}{detections.replace("\n", "\r\n")}") == expected
@@ -71,25 +81,24 @@ test "detections are read from a file, or from standard input" with scenarios {
 test "a rejection goes to standard error, and the other defects are still placed" with scenarios {
   with_tool(() => {
     input = "{detections_header}7,1,950,500,970,540,crack\n8,1,950,650,970,690,crack\n"
-    expect run_command("{setup} -", input: input) == CommandResult {
-      stdout: "{header}12020.000,1800,1,8,10.000,crack\n",
-      stderr: "rejected: frame \"7\", pixel (960, 540): at or above the horizon\n",
-    }
+    expect run_command("{setup} -", input: input)
+      == success(header, ["12020.000,1800,1,8,10.000,crack"], rejections: [
+        `rejected: frame "7", pixel (960, 540): at or above the horizon`,
+      ])
   })
 }
 
 test "the van may drive on the shoulder" with scenarios {
   with_tool(() => {
     expect run_command("{files} --lane 3600 --camera-offset -2001 found.csv")
-      == CommandResult { stdout: "{header}12060.000,-1,shoulder,150,10.000,pothole\n" }
+      == success(header, ["12060.000,-1,shoulder,150,10.000,pothole"])
   })
 }
 
 test "the van may drive down the chainage, and past zero" with scenarios {
   with_tool(() => {
     write_file("log.csv", "time_s,chainage_m\n0,109.5\n5,9.5\n")
-    expect run_command("{setup} found.csv")
-      == CommandResult { stdout: "{header}-0.500,3800,2,150,10.000,pothole\n" }
+    expect run_command("{setup} found.csv") == success(header, ["-0.500,3800,2,150,10.000,pothole"])
   })
 }
 
@@ -102,9 +111,9 @@ test "a log that goes both ways, or nowhere, needs --facing" with scenarios {
       "log.csv: the van doesn't move in just one direction, so give --facing, or split the log where it turns",
     )
     expect run_command("{setup} --facing increasing found.csv")
-      == CommandResult { stdout: "{header}1010.000,3800,2,150,10.000,pothole\n" }
+      == success(header, ["1010.000,3800,2,150,10.000,pothole"])
     expect run_command("{setup} --facing decreasing found.csv")
-      == CommandResult { stdout: "{header}990.000,3800,2,150,10.000,pothole\n" }
+      == success(header, ["990.000,3800,2,150,10.000,pothole"])
   })
 }
 
@@ -113,11 +122,11 @@ test "--facing wins over a log that moves only the other way, as when the van ba
   with_tool(() => {
     write_file("log.csv", "time_s,chainage_m\n0,1010\n10,990\n")
     expect run_command("{setup} --facing increasing found.csv")
-      == CommandResult { stdout: "{header}1010.000,3800,2,150,10.000,pothole\n" }
+      == success(header, ["1010.000,3800,2,150,10.000,pothole"])
 
     write_file("log.csv", "time_s,chainage_m\n0,990\n10,1010\n")
     expect run_command("{setup} --facing decreasing found.csv")
-      == CommandResult { stdout: "{header}990.000,3800,2,150,10.000,pothole\n" }
+      == success(header, ["990.000,3800,2,150,10.000,pothole"])
   })
 }
 
@@ -147,7 +156,7 @@ test "a row that isn't UTF-8 is named by its line" with scenarios {
 // This is 6 m straight ahead, at 2.5 s. Only a log needs a final line ending.
 const late_detection = "{detections_header}75,2.5,940,770,980,790,pothole"
 
-fn cut_off(line: Int) -> CommandResult {
+fn no_line_ending_at(line: Int) -> CommandResult {
   failure(
     1,
     "log.csv: line {line}: it has no line ending, so the log may be cut off. Delete that line, or end it if it's whole",
@@ -165,8 +174,8 @@ test "a log whose last line has no line ending is refused, even if it looks whol
   facing = each("", "--facing increasing")
   with_tool(() => {
     write_file("log.csv", text)
-    expect run_command("{setup} {facing} -", input: late_detection) == cut_off(line)
-    expect run_command("{setup} {facing} -", input: detections_header) == cut_off(line)
+    expect run_command("{setup} {facing} -", input: late_detection) == no_line_ending_at(line)
+    expect run_command("{setup} {facing} -", input: detections_header) == no_line_ending_at(line)
   })
 }
 
@@ -175,7 +184,7 @@ test "a log may end in empty lines, and the other files need no line ending" wit
     write_file("camera.json", calibration.trim())
     write_file("log.csv", "time_s,chainage_m\r\n0,12042\r\n1,12028\r\n2,12014\r\n3,12000\r\n\r\n")
     expect run_command("{setup} -", input: late_detection)
-      == CommandResult { stdout: "{header}12001.000,1800,1,75,6.000,pothole\n" }
+      == success(header, ["12001.000,1800,1,75,6.000,pothole"])
   })
 }
 
@@ -227,7 +236,7 @@ test "each --lane adds a lane, even one of the same width" with scenarios {
     write_file("log.csv", "time_s,chainage_m\n0,11958\n1,11972\n2,11986\n3,12000\n")
     write_file("found.csv", "{detections_header}75,2.5,1940,770,1980,790,=crack\n")
     expect run_command("{setup} --lane 3650 found.csv")
-      == CommandResult { stdout: "{header}11999.000,7800,3,75,6.000,=crack\n" }
+      == success(header, ["11999.000,7800,3,75,6.000,=crack"])
   })
 }
 
@@ -239,21 +248,15 @@ test "--max-range rejects what's farther, and leaves the other rows as they were
       "30,1,940,670,980,690,pothole",
       "330,11,940,620,980,640,crack",
     ])
-      == CommandResult {
-        stdout: header
-          + lines(["12020.000,1800,1,45,5.000,pothole", "12020.000,1800,1,30,10.000,pothole"]),
-        stderr: lines([
+      == success(
+        header,
+        ["12020.000,1800,1,45,5.000,pothole", "12020.000,1800,1,30,10.000,pothole"],
+        rejections: [
           `rejected: frame "29", pixel (960, 689): beyond the range limit`,
           `rejected: frame "330", pixel (960, 640): its time is outside the log`,
-        ]),
-      }
+        ],
+      )
   })
-}
-
-const merged_header = "chainage_m,offset_mm,lane,frame,ahead_m,label,sightings"
-
-fn work_list_of(rows: [Str]) -> CommandResult {
-  CommandResult { stdout: lines([merged_header] + rows) }
 }
 
 test "--merge gives each defect the row of its nearest sighting, and a count" with scenarios {
@@ -265,7 +268,7 @@ test "--merge gives each defect the row of its nearest sighting, and a count" wi
       "45,1.5,1300,820,1340,840,crack",
       "51,1.7,1550,1020,1590,1040,pothole",
     ]
-    expect run_on("--merge 1000", found) == work_list_of([
+    expect run_on("--merge 1000", found) == success(merged_header, [
       "12020.000,3600,1,45,5.000,crack,1",
       "12020.000,3630,1,51,3.000,pothole,3",
       "12055.000,1800,1,150,5.000,pothole,1",
@@ -282,7 +285,7 @@ test "two boxes in one frame are two defects, and each sighting joins the closer
       "48,1.6,940,895,980,915,pothole",
       "48,1.6,1040,895,1080,915,pothole",
     ]
-    expect run_on("--merge 1000", found) == work_list_of([
+    expect run_on("--merge 1000", found) == success(merged_header, [
       "12020.000,1800,1,48,4.000,pothole,2",
       "12020.000,2200,1,48,4.000,pothole,3",
     ])
@@ -300,7 +303,7 @@ test "a far sighting may be farther out in chainage, but not in offset" with sce
       "f,1.5,839,820,879,840,",
       "g,1,1040,670,1080,690,",
     ]
-    expect run_on("--merge 500", found) == work_list_of([
+    expect run_on("--merge 500", found) == success(merged_header, [
       "12020.000,1295,1,f,5.000,,1",
       "12020.000,1800,1,a,4.000,,3",
       "12020.000,2800,1,g,10.000,,1",
@@ -319,7 +322,7 @@ test "facing down the chainage, the work list runs down it too" with scenarios {
       "30,1,940,670,980,690,pothole",
     ]
     write_file("log.csv", falling_log)
-    expect run_on("--merge 500", found) == work_list_of([
+    expect run_on("--merge 500", found) == success(merged_header, [
       "12080.000,1400,1,45,5.000,pothole,1",
       "12080.000,2200,1,48,4.000,pothole,2",
       "12024.000,1800,1,210,6.000,crack,2",
@@ -334,13 +337,17 @@ test "spaces around frames and labels are dropped before they're compared" with 
       " 1 ,1,940,670,980,690,\"a,b\"",
       "2,1,940,670,980,690,\" a,b \"",
     ]
-    expect run_on("--merge 1", found)
-      == work_list_of([`12020.000,1800,1,1,10.000,"a,b",2`, `12020.000,1800,1,1,10.000,"a,b",1`])
+    expect run_on("--merge 1", found) == success(merged_header, [
+      `12020.000,1800,1,1,10.000,"a,b",2`,
+      `12020.000,1800,1,1,10.000,"a,b",1`,
+    ])
   })
 }
 
 test "a work list with no rows still has the sightings column" with scenarios {
-  with_tool(() => { expect run_on("--merge 1000", []) == work_list_of([]) })
+  with_tool(() => {
+    expect run_on("--merge 1000", []) == success(merged_header, [])
+  })
 }
 
 test "--min-sightings rejects each sighting of a rare defect, in order with the other rejections"
@@ -356,29 +363,25 @@ test "--min-sightings rejects each sighting of a rare defect, in order with the 
       "135,4.5,340,820,380,840,crack",
       "330,11,940,620,980,640,crack",
     ]
-    expect run_on("--merge 1000 --max-range 10000 --min-sightings 3", found) == CommandResult {
-      stdout: lines([merged_header, "12020.000,1800,1,51,3.000,pothole,3"]),
-      stderr: lines([
+    expect run_on("--merge 1000 --max-range 10000 --min-sightings 3", found)
+      == success(merged_header, ["12020.000,1800,1,51,3.000,pothole,3"], rejections: [
         `rejected: frame "60", pixel (960, 540): at or above the horizon`,
         `rejected: frame "105", pixel (760, 640): beyond the range limit`,
         `rejected: frame "120", pixel (660, 690): seen too few times`,
         `rejected: frame "135", pixel (360, 840): seen too few times`,
         `rejected: frame "330", pixel (960, 640): its time is outside the log`,
-      ]),
-    }
+      ])
   })
 }
 
 test "two boxes in one frame don't add up to two sightings" with scenarios {
   with_tool(() => {
     found = ["45,1.5,940,820,980,840,pothole", "45,1.5,942,820,982,840,pothole"]
-    expect run_on("--merge 1000 --min-sightings 2", found) == CommandResult {
-      stdout: lines([merged_header]),
-      stderr: lines([
+    expect run_on("--merge 1000 --min-sightings 2", found)
+      == success(merged_header, [], rejections: [
         `rejected: frame "45", pixel (960, 840): seen too few times`,
         `rejected: frame "45", pixel (962, 840): seen too few times`,
-      ]),
-    }
+      ])
   })
 }
 
@@ -406,11 +409,6 @@ test "a limit is a whole number from 1 to 1000000, or else no file is read" with
   })
 }
 
-const sized_header = "chainage_m,offset_mm,lane,frame,ahead_m,label,length_mm,width_mm"
-const sized_merged_header = "{merged_header},length_mm,width_mm"
-
-fn sized(rows: [Str]) -> CommandResult { CommandResult { stdout: lines([sized_header] + rows) } }
-
 test "--size adds each box's length and width, from ends that are rounded first" with scenarios {
   with_tool(() => {
     found = [
@@ -419,7 +417,7 @@ test "--size adds each box's length and width, from ends that are rounded first"
       "30,1,959,1200,963,1240,pothole",
       "60,2,900,1000,1020,1010,pothole",
     ]
-    expect run_on("--size", found) == sized([
+    expect run_on("--size", found) == success(sized_header, [
       "12013.000,1800,1,30,3.000,pothole,1000,300",
       "12025.000,4000,2,60,5.000,crack,5000,1000",
       "12012.143,1802,1,30,2.143,pothole,130,8",
@@ -437,7 +435,7 @@ test "a size has no sign when facing down the chainage, and a flat box has one o
       "90,3,960,840,960,915,crack",
     ]
     write_file("log.csv", falling_log)
-    expect run_on("--size", found) == sized([
+    expect run_on("--size", found) == success(sized_header, [
       "12085.000,-700,shoulder,30,5.000,edge break,1000,500",
       "12076.000,1800,1,60,4.000,crack,0,400",
       "12066.000,1800,1,90,4.000,crack,1000,0",
@@ -454,7 +452,7 @@ test "a size goes by the camera's pitch and roll" with scenarios {
   with_tool(() => {
     write_file("camera.json", tilted_calibration)
     found = ["30,1,880,760,1100,850,pothole", "60,2,1350,680,1480,740,crack"]
-    expect run_on("--size", found) == sized([
+    expect run_on("--size", found) == success(sized_header, [
       "12013.500,1827,1,30,3.500,pothole,971,723",
       "12024.342,3585,1,60,4.342,crack,936,480",
     ])
@@ -464,13 +462,14 @@ test "a size goes by the camera's pitch and roll" with scenarios {
 test "a box that reaches the horizon keeps its row, with an empty cell" with scenarios {
   with_tool(() => {
     expect run_on("--size", ["30,1,910,540,1010,690,crack"])
-      == sized(["12020.000,1800,1,30,10.000,crack,,1000"])
+      == success(sized_header, ["12020.000,1800,1,30,10.000,crack,,1000"])
 
     write_file("camera.json", calibration.replace(`clockwise_deg": 0`, `clockwise_deg": 10`))
-    expect run_on("--size", ["30,1,60,640,1860,690,crack", "30,1,60,500,1860,690,crack"]) == sized([
-      "12020.154,1536,1,30,10.154,crack,5077,",
-      "12020.154,1536,1,30,10.154,crack,,",
-    ])
+    expect run_on("--size", ["30,1,60,640,1860,690,crack", "30,1,60,500,1860,690,crack"])
+      == success(sized_header, [
+        "12020.154,1536,1,30,10.154,crack,5077,",
+        "12020.154,1536,1,30,10.154,crack,,",
+      ])
   })
 }
 
@@ -479,35 +478,30 @@ test "a merged row has the size of its nearest sighting, even if that has no len
   with_tool(() => {
     larger = "24,0.8,860,690,1060,840,pothole"
     expect run_on("--size --merge 1000", [larger, "30,1,910,915,1010,1040,pothole"])
-      == CommandResult {
-        stdout: lines([sized_merged_header, "12013.000,1800,1,30,3.000,pothole,2,1000,300"]),
-      }
+      == success(sized_merged_header, ["12013.000,1800,1,30,3.000,pothole,2,1000,300"])
 
     expect run_on("--size --merge 1000", [larger, "30,1,910,500,1010,1040,pothole"])
-      == CommandResult {
-        stdout: lines([sized_merged_header, "12013.000,1800,1,30,3.000,pothole,2,,300"]),
-      }
+      == success(sized_merged_header, ["12013.000,1800,1,30,3.000,pothole,2,,300"])
   })
 }
 
 test "a defect that runs past the range limit is measured in full" with scenarios {
   with_tool(() => {
     found = ["30,1,940,640,980,690,crack", "60,2,940,615,980,640,crack"]
-    expect run_on("--size --max-range 10000", found) == CommandResult {
-      stdout: lines([sized_header, "12020.000,1800,1,30,10.000,crack,5000,400"]),
-      stderr: lines([`rejected: frame "60", pixel (960, 640): beyond the range limit`]),
-    }
+    expect run_on("--size --max-range 10000", found)
+      == success(sized_header, ["12020.000,1800,1,30,10.000,crack,5000,400"], rejections: [
+        `rejected: frame "60", pixel (960, 640): beyond the range limit`,
+      ])
   })
 }
 
 test "the header has the size's columns even if there are no rows" with scenarios {
   with_tool(() => {
-    expect run_on("--size", []) == sized([])
+    expect run_on("--size", []) == success(sized_header, [])
     expect run_on("--size --merge 1000 --min-sightings 2", ["30,1,910,915,1010,1040,pothole"])
-      == CommandResult {
-        stdout: lines([sized_merged_header]),
-        stderr: lines([`rejected: frame "30", pixel (960, 1040): seen too few times`]),
-      }
+      == success(sized_merged_header, [], rejections: [
+        `rejected: frame "30", pixel (960, 1040): seen too few times`,
+      ])
   })
 }
 
@@ -525,7 +519,7 @@ test "a file that's named --size isn't a second --size" with scenarios {
   with_tool(() => {
     write_file("--size", detections)
     expect run_command("{setup} --size -- --size")
-      == sized(["12060.000,3800,2,150,10.000,pothole,3636,1200"])
+      == success(sized_header, ["12060.000,3800,2,150,10.000,pothole,3636,1200"])
   })
 }
 
@@ -577,17 +571,18 @@ test "a pothole that leaves the picture keeps the place and size of its last who
       "15,0.5,1157,938,1488,1076,pothole",
       "16,0.533,1194,1033,1617,1080,pothole",
     ]
-    expect run_on("--merge 1000 --max-range 10000 --size", found) == CommandResult {
-      stdout: lines([
+    expect run_on("--merge 1000 --max-range 10000 --size", found)
+      == success(
         sized_merged_header,
-        "12008.988,5214,2,9,4.818,pothole,1,623,895",
-        "12009.159,2542,1,15,2.209,pothole,1,621,695",
-      ]),
-      stderr: lines([
-        `rejected: frame "12", pixel (1879, 832): cut off by the frame's edge`,
-        `rejected: frame "16", pixel (1405.5, 1080): cut off by the frame's edge`,
-      ]),
-    }
+        [
+          "12008.988,5214,2,9,4.818,pothole,1,623,895",
+          "12009.159,2542,1,15,2.209,pothole,1,621,695",
+        ],
+        rejections: [
+          `rejected: frame "12", pixel (1879, 832): cut off by the frame's edge`,
+          `rejected: frame "16", pixel (1405.5, 1080): cut off by the frame's edge`,
+        ],
+      )
   })
 }
 
@@ -600,13 +595,15 @@ test "a long defect gets one row, though its box slides along the frame's bottom
       "15,0.5,724,792,1227,1080,pothole",
       "18,0.6,416,974,1584,1080,pothole",
     ]
-    expect run_on("--merge 1000 --max-range 10000 --size", found) == CommandResult {
-      stdout: lines([sized_merged_header, "12009.003,1801,1,12,3.443,pothole,1,2076,990"]),
-      stderr: lines([
-        `rejected: frame "15", pixel (975.5, 1080): cut off by the frame's edge`,
-        `rejected: frame "18", pixel (1000, 1080): cut off by the frame's edge`,
-      ]),
-    }
+    expect run_on("--merge 1000 --max-range 10000 --size", found)
+      == success(
+        sized_merged_header,
+        ["12009.003,1801,1,12,3.443,pothole,1,2076,990"],
+        rejections: [
+          `rejected: frame "15", pixel (975.5, 1080): cut off by the frame's edge`,
+          `rejected: frame "18", pixel (1000, 1080): cut off by the frame's edge`,
+        ],
+      )
   })
 }
 
@@ -627,20 +624,22 @@ test "a box within a pixel of the frame's side or bottom is cut off, if the fram
     expect run_on("", found).stderr == lines([in_sky])
 
     write_file("camera.json", with_frame_size(calibration))
-    expect run_on("", found) == CommandResult {
-      stdout: header + lines([
-        "12015.000,-2700,shoulder,b,5.000,",
-        "12015.000,6300,2,c,5.000,",
-        "12012.788,1800,1,e,2.788,",
-        "12015.000,1800,1,g,5.000,",
-      ]),
-      stderr: lines([
-        `rejected: frame "a", pixel (60, 840): cut off by the frame's edge`,
-        `rejected: frame "d", pixel (1860, 840): cut off by the frame's edge`,
-        `rejected: frame "f", pixel (960, 1079): cut off by the frame's edge`,
-        in_sky,
-      ]),
-    }
+    expect run_on("", found)
+      == success(
+        header,
+        [
+          "12015.000,-2700,shoulder,b,5.000,",
+          "12015.000,6300,2,c,5.000,",
+          "12012.788,1800,1,e,2.788,",
+          "12015.000,1800,1,g,5.000,",
+        ],
+        rejections: [
+          `rejected: frame "a", pixel (60, 840): cut off by the frame's edge`,
+          `rejected: frame "d", pixel (1860, 840): cut off by the frame's edge`,
+          `rejected: frame "f", pixel (960, 1079): cut off by the frame's edge`,
+          in_sky,
+        ],
+      )
   })
 }
 
@@ -654,15 +653,13 @@ test "the log and the range limit outrank the frame's edge, and a cut-off box is
       "c,1.5,940,820,980,840,",
       "d,1.75,940,1040,980,1140,",
     ]
-    expect run_on("--merge 1000 --max-range 10000 --min-sightings 2", found) == CommandResult {
-      stdout: lines([merged_header]),
-      stderr: lines([
+    expect run_on("--merge 1000 --max-range 10000 --min-sightings 2", found)
+      == success(merged_header, [], rejections: [
         `rejected: frame "a", pixel (50, 840): its time is outside the log`,
         `rejected: frame "b", pixel (50, 640): beyond the range limit`,
         `rejected: frame "c", pixel (960, 840): seen too few times`,
         `rejected: frame "d", pixel (960, 1140): cut off by the frame's edge`,
-      ]),
-    }
+      ])
   })
 }
 
@@ -718,10 +715,7 @@ test "a height of 300, a lane of 500, a step of 100 m and 100 m a second are all
     found = ["6,0.25,940,630,980,640,crack", "165,5.5,1040,630,1080,640,crack"]
     write_file("found.csv", detections_header + lines(found))
     expect run_command("{files} --lane 500 --lane 3650 --camera-offset 250 found.csv")
-      == CommandResult {
-        stdout: header
-          + lines(["12053.000,250,1,6,3.000,crack", "12603.000,550,2,165,3.000,crack"]),
-      }
+      == success(header, ["12053.000,250,1,6,3.000,crack", "12603.000,550,2,165,3.000,crack"])
   })
 }
 
@@ -771,8 +765,10 @@ test "a column named Label keeps a crack and a pothole apart" with scenarios {
       "15,0.5,887,612,1007,654,crack",
       "21,0.7,836,740,1043,813,pothole",
     ]))
-    expect run_command("{merging} found.csv")
-      == work_list_of(["12013.595,1702,1,15,6.645,crack,1", "12013.596,1700,1,21,3.866,pothole,1"])
+    expect run_command("{merging} found.csv") == success(merged_header, [
+      "12013.595,1702,1,15,6.645,crack,1",
+      "12013.596,1700,1,21,3.866,pothole,1",
+    ])
   })
 }
 
@@ -793,7 +789,7 @@ test "a damaged file is read or refused, and never causes a crash" (
     write_file(file.path, damage(file.contents, position, new_byte))
     outcome = run_command("{setup} found.csv")
     if outcome.exit_code == 0 {
-      expect outcome.stdout.starts_with(header)
+      expect outcome.stdout.starts_with("{header}\n")
     } else {
       expect outcome.exit_code == 1 and outcome.stdout == ""
       expect outcome.stderr.starts_with("locate-defects: {file.path}: ")
@@ -854,7 +850,7 @@ test "wherever a log is cut off, it's refused, or each chainage comes from its w
   whole_rows = row_ends.count(end => end <= size)
 
   // A pothole is seen 10 m ahead every half second, and is placed if the whole rows cover its time.
-  var found = copy detections_header, expected = copy header
+  var found = copy detections_header, expected = "{header}\n"
   for frame in 0..=2 * drawn.steps_m.size {
     found.add("{frame},{F64(frame) / 2.0},950,650,970,690,pothole\n")
     (before, after) = (frame / 2, (frame + 1) / 2)
