@@ -1,10 +1,10 @@
-// These tests run the real main on a simulated machine.
+// Runs the real main on a simulated machine. This file has the helpers for that, and tests the
+// streams and exit codes. Each other subject has its own file in command/.
 import server/scenarios { CommandResult, remove_file, run_command, start_command, write_file }
-import ./samples { with_frame_size }
 
 // The camera is level, so a pixel that's 150 below the center is 10 m ahead, where a pixel is 10 mm
 // wide.
-const calibration = `
+pub const calibration = `
   {"height_mm": 1500, "pitch_down_deg": 0, "roll_clockwise_deg": 0,
    "focal_length_px": 1000, "principal_point_px": {"x": 960, "y": 540}}
   `
@@ -22,22 +22,22 @@ table InputFile   | path: Str     | contents: Str {
 }
 
 // The same drive, down the chainage.
-const falling_log = "time_s,chainage_m\n0,12100\n10,12000\n"
+pub const falling_log = "time_s,chainage_m\n0,12100\n10,12000\n"
 
 // These are as in sample/, but without the frame's size.
-const sample_calibration = `
+pub const sample_calibration = `
   {"height_mm": 1400, "pitch_down_deg": 6, "roll_clockwise_deg": 1.5,
    "focal_length_px": 1100, "principal_point_px": {"x": 960, "y": 540}}
   `
 
-const sample_log = "time_s,chainage_m\n0,12000\n1,12013.9\n2,12028.1\n3,12042.6\n"
+pub const sample_log = "time_s,chainage_m\n0,12000\n1,12013.9\n2,12028.1\n3,12042.6\n"
 
 const files = "--camera camera.json --log log.csv"
 const setup = "{files} --lane 3650 --lane 3650 --camera-offset 1800"
 const merging = "{setup} --merge 1000"
 
 // Runs the scene on a machine that has the tool, and the three files above.
-fn with_tool(scene: fn()) {
+pub fn with_tool(scene: fn()) {
   given: [(Str, [u8])] = [("camera.json", calibration), ("log.csv", log), ("found.csv", detections)]
   scenarios.run(main, autostart: false, files: given, scene)
 }
@@ -46,21 +46,21 @@ fn remove_input_files() {
   for file in InputFile.all { remove_file(file.path) }
 }
 
-fn lines(texts: [Str]) -> Text { texts.map(text => "{text}\n").join("") }
+pub fn lines(texts: [Str]) -> Text { texts.map(text => "{text}\n").join("") }
 
 // Runs the tool on these rows of detections, with `options` added to the usual ones.
-fn run_on(options: Str, rows: [Str]) -> CommandResult {
+pub fn run_on(options: Str, rows: [Str]) -> CommandResult {
   write_file("found.csv", "{detections_header}{rows.join("\n")}\n")
   run_command("{setup} {options} found.csv")
 }
 
-const header = "chainage_m,offset_mm,lane,frame,ahead_m,label"
-const merged_header = "{header},sightings"
-const sized_header = "{header},length_mm,width_mm"
-const sized_merged_header = "{merged_header},length_mm,width_mm"
+pub const header = "chainage_m,offset_mm,lane,frame,ahead_m,label"
+pub const merged_header = "{header},sightings"
+pub const sized_header = "{header},length_mm,width_mm"
+pub const sized_merged_header = "{merged_header},length_mm,width_mm"
 
 // A run that exits with 0, and prints just these lines.
-fn success(columns: Str, rows: [Str], rejections: [Str] = []) -> CommandResult {
+pub fn success(columns: Str, rows: [Str], rejections: [Str] = []) -> CommandResult {
   CommandResult { stdout: lines([columns] + rows), stderr: lines(rejections) }
 }
 
@@ -259,132 +259,6 @@ test "--max-range rejects what's farther, and leaves the other rows as they were
   })
 }
 
-test "--merge gives each defect the row of its nearest sighting, and a count" with scenarios {
-  with_tool(() => {
-    found = [
-      "150,5,940,820,980,840,pothole",
-      "30,1,1135,670,1175,690,pothole",
-      "42,1.42,1255,770,1295,790,pothole",
-      "45,1.5,1300,820,1340,840,crack",
-      "51,1.7,1550,1020,1590,1040,pothole",
-    ]
-    expect run_on("--merge 1000", found) == success(merged_header, [
-      "12020.000,3600,1,45,5.000,crack,1",
-      "12020.000,3630,1,51,3.000,pothole,3",
-      "12055.000,1800,1,150,5.000,pothole,1",
-    ])
-  })
-}
-
-test "two boxes in one frame are two defects, and each sighting joins the closer" with scenarios {
-  with_tool(() => {
-    found = [
-      "30,1,975,670,1015,690,pothole",
-      "45,1.5,940,820,980,840,pothole",
-      "45,1.5,1020,820,1060,840,pothole",
-      "48,1.6,940,895,980,915,pothole",
-      "48,1.6,1040,895,1080,915,pothole",
-    ]
-    expect run_on("--merge 1000", found) == success(merged_header, [
-      "12020.000,1800,1,48,4.000,pothole,2",
-      "12020.000,2200,1,48,4.000,pothole,3",
-    ])
-  })
-}
-
-test "a far sighting may be farther out in chainage, but not in offset" with scenarios {
-  with_tool(() => {
-    found = [
-      "a,1.6,940,895,980,915,",
-      "b,1.6,940,820,980,840,",
-      "c,1.5101,940,770,980,790,",
-      "d,1.6001,940,820,980,840,",
-      "e,1.5,1040,820,1080,840,",
-      "f,1.5,839,820,879,840,",
-      "g,1,1040,670,1080,690,",
-    ]
-    expect run_on("--merge 500", found) == success(merged_header, [
-      "12020.000,1295,1,f,5.000,,1",
-      "12020.000,1800,1,a,4.000,,3",
-      "12020.000,2800,1,g,10.000,,1",
-      "12021.001,1800,1,d,5.000,,2",
-    ])
-  })
-}
-
-test "facing down the chainage, the work list runs down it too" with scenarios {
-  with_tool(() => {
-    found = [
-      "210,7,940,770,980,790,crack",
-      "211,7.01,940,770,980,790,crack",
-      "45,1.5,860,820,900,840,pothole",
-      "48,1.6,1040,895,1080,915,pothole",
-      "30,1,940,670,980,690,pothole",
-    ]
-    write_file("log.csv", falling_log)
-    expect run_on("--merge 500", found) == success(merged_header, [
-      "12080.000,1400,1,45,5.000,pothole,1",
-      "12080.000,2200,1,48,4.000,pothole,2",
-      "12024.000,1800,1,210,6.000,crack,2",
-    ])
-  })
-}
-
-test "spaces around frames and labels are dropped before they're compared" with scenarios {
-  with_tool(() => {
-    found = [
-      "1,1,940,670,980,690,\"a,b\"",
-      " 1 ,1,940,670,980,690,\"a,b\"",
-      "2,1,940,670,980,690,\" a,b \"",
-    ]
-    expect run_on("--merge 1", found) == success(merged_header, [
-      `12020.000,1800,1,1,10.000,"a,b",2`,
-      `12020.000,1800,1,1,10.000,"a,b",1`,
-    ])
-  })
-}
-
-test "a work list with no rows still has the sightings column" with scenarios {
-  with_tool(() => {
-    expect run_on("--merge 1000", []) == success(merged_header, [])
-  })
-}
-
-test "--min-sightings rejects each sighting of a rare defect, in order with the other rejections"
-    with scenarios {
-  with_tool(() => {
-    found = [
-      "30,1,940,670,980,690,pothole",
-      "42,1.4,940,770,980,790,pothole",
-      "51,1.7,940,1020,980,1040,pothole",
-      "60,2,940,520,980,540,crack",
-      "105,3.5,740,620,780,640,crack",
-      "120,4,640,670,680,690,crack",
-      "135,4.5,340,820,380,840,crack",
-      "330,11,940,620,980,640,crack",
-    ]
-    expect run_on("--merge 1000 --max-range 10000 --min-sightings 3", found)
-      == success(merged_header, ["12020.000,1800,1,51,3.000,pothole,3"], rejections: [
-        `rejected: frame "60", pixel (960, 540): at or above the horizon`,
-        `rejected: frame "105", pixel (760, 640): beyond the range limit`,
-        `rejected: frame "120", pixel (660, 690): seen too few times`,
-        `rejected: frame "135", pixel (360, 840): seen too few times`,
-        `rejected: frame "330", pixel (960, 640): its time is outside the log`,
-      ])
-  })
-}
-
-test "two boxes in one frame don't add up to two sightings" with scenarios {
-  with_tool(() => {
-    found = ["45,1.5,940,820,980,840,pothole", "45,1.5,942,820,982,840,pothole"]
-    expect run_on("--merge 1000 --min-sightings 2", found)
-      == success(merged_header, [], rejections: [
-        `rejected: frame "45", pixel (960, 840): seen too few times`,
-        `rejected: frame "45", pixel (962, 840): seen too few times`,
-      ])
-  })
-}
-
 test "--min-sightings without --merge is a wrong option, and no file is read" with scenarios {
   with_tool(() => {
     remove_input_files()
@@ -409,102 +283,6 @@ test "a limit is a whole number from 1 to 1000000, or else no file is read" with
   })
 }
 
-test "--size adds each box's length and width, from ends that are rounded first" with scenarios {
-  with_tool(() => {
-    found = [
-      "30,1,910,915,1010,1040,pothole",
-      "60,2,1300,690,1500,840,crack",
-      "30,1,959,1200,963,1240,pothole",
-      "60,2,900,1000,1020,1010,pothole",
-    ]
-    expect run_on("--size", found) == success(sized_header, [
-      "12013.000,1800,1,30,3.000,pothole,1000,300",
-      "12025.000,4000,2,60,5.000,crack,5000,1000",
-      "12012.143,1802,1,30,2.143,pothole,130,8",
-      "12023.191,1800,1,60,3.191,pothole,70,382",
-    ])
-  })
-}
-
-test "a size has no sign when facing down the chainage, and a flat box has one of 0"
-    with scenarios {
-  with_tool(() => {
-    found = [
-      "30,1,410,790,510,840,edge break",
-      "60,2,910,915,1010,915,crack",
-      "90,3,960,840,960,915,crack",
-    ]
-    write_file("log.csv", falling_log)
-    expect run_on("--size", found) == success(sized_header, [
-      "12085.000,-700,shoulder,30,5.000,edge break,1000,500",
-      "12076.000,1800,1,60,4.000,crack,0,400",
-      "12066.000,1800,1,90,4.000,crack,1000,0",
-    ])
-  })
-}
-
-const tilted_calibration = `
-  {"height_mm": 1400, "pitch_down_deg": 6, "roll_clockwise_deg": 4,
-   "focal_length_px": 1100, "principal_point_px": {"x": 960, "y": 540}}
-  `
-
-test "a size goes by the camera's pitch and roll" with scenarios {
-  with_tool(() => {
-    write_file("camera.json", tilted_calibration)
-    found = ["30,1,880,760,1100,850,pothole", "60,2,1350,680,1480,740,crack"]
-    expect run_on("--size", found) == success(sized_header, [
-      "12013.500,1827,1,30,3.500,pothole,971,723",
-      "12024.342,3585,1,60,4.342,crack,936,480",
-    ])
-  })
-}
-
-test "a box that reaches the horizon keeps its row, with an empty cell" with scenarios {
-  with_tool(() => {
-    expect run_on("--size", ["30,1,910,540,1010,690,crack"])
-      == success(sized_header, ["12020.000,1800,1,30,10.000,crack,,1000"])
-
-    write_file("camera.json", calibration.replace(`clockwise_deg": 0`, `clockwise_deg": 10`))
-    expect run_on("--size", ["30,1,60,640,1860,690,crack", "30,1,60,500,1860,690,crack"])
-      == success(sized_header, [
-        "12020.154,1536,1,30,10.154,crack,5077,",
-        "12020.154,1536,1,30,10.154,crack,,",
-      ])
-  })
-}
-
-test "a merged row has the size of its nearest sighting, even if that has no length"
-    with scenarios {
-  with_tool(() => {
-    larger = "24,0.8,860,690,1060,840,pothole"
-    expect run_on("--size --merge 1000", [larger, "30,1,910,915,1010,1040,pothole"])
-      == success(sized_merged_header, ["12013.000,1800,1,30,3.000,pothole,2,1000,300"])
-
-    expect run_on("--size --merge 1000", [larger, "30,1,910,500,1010,1040,pothole"])
-      == success(sized_merged_header, ["12013.000,1800,1,30,3.000,pothole,2,,300"])
-  })
-}
-
-test "a defect that runs past the range limit is measured in full" with scenarios {
-  with_tool(() => {
-    found = ["30,1,940,640,980,690,crack", "60,2,940,615,980,640,crack"]
-    expect run_on("--size --max-range 10000", found)
-      == success(sized_header, ["12020.000,1800,1,30,10.000,crack,5000,400"], rejections: [
-        `rejected: frame "60", pixel (960, 640): beyond the range limit`,
-      ])
-  })
-}
-
-test "the header has the size's columns even if there are no rows" with scenarios {
-  with_tool(() => {
-    expect run_on("--size", []) == success(sized_header, [])
-    expect run_on("--size --merge 1000 --min-sightings 2", ["30,1,910,915,1010,1040,pothole"])
-      == success(sized_merged_header, [], rejections: [
-        `rejected: frame "30", pixel (960, 1040): seen too few times`,
-      ])
-  })
-}
-
 test "--size given twice, or with a value, is a wrong option, and no file is read" with scenarios {
   with_tool(() => {
     remove_input_files()
@@ -520,146 +298,6 @@ test "a file that's named --size isn't a second --size" with scenarios {
     write_file("--size", detections)
     expect run_command("{setup} --size -- --size")
       == success(sized_header, ["12060.000,3800,2,150,10.000,pothole,3636,1200"])
-  })
-}
-
-// A box on a coarse grid around the horizon, so that many merge, and many reach the sky.
-type GridStep = Int where 0 <= it <= 7
-data GridBox { frame: GridStep, x: GridStep, y: GridStep, half_width: GridStep, height: GridStep }
-
-fn GridBox.line(self) -> Text {
-  (center, bottom) = (900 + 20 * @x, 400 + 70 * @y)
-  (left, right) = (center - 300 * @half_width, center + 300 * @half_width)
-  "{@frame},{2 * @frame},{left},{bottom - 70 * @height},{right},{bottom},crack"
-}
-
-test "--size changes nothing but the last two cells, which have no sign" (
-  boxes: List<GridBox>,
-  is_tilted: Bool,
-  merges: Bool,
-  is_strict: Bool,
-) with scenarios {
-  found = boxes.map(box => box.line())
-  var options = ""
-  if merges { options.add(" --merge 5000") }
-  if is_strict { options.add(" --max-range 12000") }
-  if merges and is_strict { options.add(" --min-sightings 2") }
-
-  with_tool(() => {
-    if is_tilted { write_file("camera.json", tilted_calibration) }
-    plain = run_on(options, found.map(line => line[..]))
-    with_size = run_on("{options} --size", found.map(line => line[..]))
-    expect plain.exit_code == 0 and with_size.exit_code == 0
-    expect with_size.stderr == plain.stderr
-
-    rows = with_size.stdout.lines().map(line => line.split(',').list())
-    expect rows.map(cells => "{cells[..cells.size - 2].join(",")}\n").join("") == plain.stdout
-    for cells in rows[1..] {
-      expect cells.last_items(2).all(cell => cell.bytes.all(byte => byte.is_digit()))
-    }
-  })
-}
-
-test "a pothole that leaves the picture keeps the place and size of its last whole box"
-    with scenarios {
-  with_tool(() => {
-    write_file("camera.json", with_frame_size(sample_calibration))
-    write_file("log.csv", sample_log)
-    found = [
-      "9,0.3,1619,683,1832,718,pothole",
-      "12,0.4,1838,769,1920,832,pothole",
-      "15,0.5,1157,938,1488,1076,pothole",
-      "16,0.533,1194,1033,1617,1080,pothole",
-    ]
-    expect run_on("--merge 1000 --max-range 10000 --size", found)
-      == success(
-        sized_merged_header,
-        [
-          "12008.988,5214,2,9,4.818,pothole,1,623,895",
-          "12009.159,2542,1,15,2.209,pothole,1,621,695",
-        ],
-        rejections: [
-          `rejected: frame "12", pixel (1879, 832): cut off by the frame's edge`,
-          `rejected: frame "16", pixel (1405.5, 1080): cut off by the frame's edge`,
-        ],
-      )
-  })
-}
-
-test "a long defect gets one row, though its box slides along the frame's bottom" with scenarios {
-  with_tool(() => {
-    write_file("camera.json", with_frame_size(sample_calibration))
-    write_file("log.csv", sample_log)
-    found = [
-      "12,0.4,816,699,1121,858,pothole",
-      "15,0.5,724,792,1227,1080,pothole",
-      "18,0.6,416,974,1584,1080,pothole",
-    ]
-    expect run_on("--merge 1000 --max-range 10000 --size", found)
-      == success(
-        sized_merged_header,
-        ["12009.003,1801,1,12,3.443,pothole,1,2076,990"],
-        rejections: [
-          `rejected: frame "15", pixel (975.5, 1080): cut off by the frame's edge`,
-          `rejected: frame "18", pixel (1000, 1080): cut off by the frame's edge`,
-        ],
-      )
-  })
-}
-
-test "a box within a pixel of the frame's side or bottom is cut off, if the frame's size is given"
-    with scenarios {
-  with_tool(() => {
-    found = [
-      "a,1,1,790,119,840,",
-      "b,1,2,790,118,840,",
-      "c,1,1802,790,1918,840,",
-      "d,1,1801,790,1919,840,",
-      "e,1,940,1040,980,1078,",
-      "f,1,940,1040,980,1079,",
-      "g,1,940,0,980,840,",
-      "h,1,0,400,100,540,",
-    ]
-    in_sky = `rejected: frame "h", pixel (50, 540): at or above the horizon`
-    expect run_on("", found).stderr == lines([in_sky])
-
-    write_file("camera.json", with_frame_size(calibration))
-    expect run_on("", found)
-      == success(
-        header,
-        [
-          "12015.000,-2700,shoulder,b,5.000,",
-          "12015.000,6300,2,c,5.000,",
-          "12012.788,1800,1,e,2.788,",
-          "12015.000,1800,1,g,5.000,",
-        ],
-        rejections: [
-          `rejected: frame "a", pixel (60, 840): cut off by the frame's edge`,
-          `rejected: frame "d", pixel (1860, 840): cut off by the frame's edge`,
-          `rejected: frame "f", pixel (960, 1079): cut off by the frame's edge`,
-          in_sky,
-        ],
-      )
-  })
-}
-
-test "the log and the range limit outrank the frame's edge, and a cut-off box isn't a sighting"
-    with scenarios {
-  with_tool(() => {
-    write_file("camera.json", with_frame_size(calibration))
-    found = [
-      "a,11,0,790,100,840,",
-      "b,1,0,620,100,640,",
-      "c,1.5,940,820,980,840,",
-      "d,1.75,940,1040,980,1140,",
-    ]
-    expect run_on("--merge 1000 --max-range 10000 --min-sightings 2", found)
-      == success(merged_header, [], rejections: [
-        `rejected: frame "a", pixel (50, 840): its time is outside the log`,
-        `rejected: frame "b", pixel (50, 640): beyond the range limit`,
-        `rejected: frame "c", pixel (960, 840): seen too few times`,
-        `rejected: frame "d", pixel (960, 1140): cut off by the frame's edge`,
-      ])
   })
 }
 
