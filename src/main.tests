@@ -12,8 +12,8 @@ pub const calibration = `
 // The van drives up the chainage at 10 m/s.
 const log = "time_s,chainage_m\n0,12000\n10,12100\n"
 
-const detections_header = "frame,time_s,left,top,right,bottom,label\n"
-const detections = "{detections_header}150,5,1100,650,1220,690,pothole\n"
+pub const detections_header = "frame,time_s,left,top,right,bottom,label\n"
+pub const detections = "{detections_header}150,5,1100,650,1220,690,pothole\n"
 
 table InputFile   | path: Str     | contents: Str {
   camera_file     | "camera.json" | calibration
@@ -32,9 +32,9 @@ pub const sample_calibration = `
 
 pub const sample_log = "time_s,chainage_m\n0,12000\n1,12013.9\n2,12028.1\n3,12042.6\n"
 
-const files = "--camera camera.json --log log.csv"
-const setup = "{files} --lane 3650 --lane 3650 --camera-offset 1800"
-const merging = "{setup} --merge 1000"
+pub const files = "--camera camera.json --log log.csv"
+pub const setup = "{files} --lane 3650 --lane 3650 --camera-offset 1800"
+pub const merging = "{setup} --merge 1000"
 
 // Runs the scene on a machine that has the tool, and the three files above.
 pub fn with_tool(scene: fn()) {
@@ -42,7 +42,7 @@ pub fn with_tool(scene: fn()) {
   scenarios.run(main, autostart: false, files: given, scene)
 }
 
-fn remove_input_files() {
+pub fn remove_input_files() {
   for file in InputFile.all { remove_file(file.path) }
 }
 
@@ -65,7 +65,7 @@ pub fn success(columns: Str, rows: [Str], rejections: [Str] = []) -> CommandResu
 }
 
 // A run that prints just its message.
-fn failure(exit_code: u8, message: Str) -> CommandResult {
+pub fn failure(exit_code: u8, message: Str) -> CommandResult {
   CommandResult { exit_code, stderr: "locate-defects: {message}\n" }
 }
 
@@ -85,48 +85,6 @@ test "a rejection goes to standard error, and the other defects are still placed
       == success(header, ["12020.000,1800,1,8,10.000,crack"], rejections: [
         `rejected: frame "7", pixel (960, 540): at or above the horizon`,
       ])
-  })
-}
-
-test "the van may drive on the shoulder" with scenarios {
-  with_tool(() => {
-    expect run_command("{files} --lane 3600 --camera-offset -2001 found.csv")
-      == success(header, ["12060.000,-1,shoulder,150,10.000,pothole"])
-  })
-}
-
-test "the van may drive down the chainage, and past zero" with scenarios {
-  with_tool(() => {
-    write_file("log.csv", "time_s,chainage_m\n0,109.5\n5,9.5\n")
-    expect run_command("{setup} found.csv") == success(header, ["-0.500,3800,2,150,10.000,pothole"])
-  })
-}
-
-test "a log that goes both ways, or nowhere, needs --facing" with scenarios {
-  with_tool(() => {
-    ends = each(900, 1000)
-    write_file("log.csv", "time_s,chainage_m\n0,{ends}\n5,1000\n10,{ends}\n")
-    expect run_command("{setup} found.csv") == failure(
-      1,
-      "log.csv: the van doesn't move in just one direction, so give --facing, or split the log where it turns",
-    )
-    expect run_command("{setup} --facing increasing found.csv")
-      == success(header, ["1010.000,3800,2,150,10.000,pothole"])
-    expect run_command("{setup} --facing decreasing found.csv")
-      == success(header, ["990.000,3800,2,150,10.000,pothole"])
-  })
-}
-
-test "--facing wins over a log that moves only the other way, as when the van backs up"
-    with scenarios {
-  with_tool(() => {
-    write_file("log.csv", "time_s,chainage_m\n0,1010\n10,990\n")
-    expect run_command("{setup} --facing increasing found.csv")
-      == success(header, ["1010.000,3800,2,150,10.000,pothole"])
-
-    write_file("log.csv", "time_s,chainage_m\n0,990\n10,1010\n")
-    expect run_command("{setup} --facing decreasing found.csv")
-      == success(header, ["990.000,3800,2,150,10.000,pothole"])
   })
 }
 
@@ -198,109 +156,6 @@ test "a missing file or a wrong option exits with 2" with scenarios {
   })
 }
 
-test "an option that's given twice is refused, before any file is read" with scenarios {
-  (option, value, other_value) = each(
-    ("--camera", "camera.json", "missing.json"),
-    ("--log", "log.csv", "missing.csv"),
-    ("--camera-offset", "1800", "5450"),
-    ("--facing", "decreasing", "increasing"),
-    ("--max-range", "10000", "20000"),
-    ("--merge", "1000", "500"),
-    ("--min-sightings", "2", "3"),
-  )
-  first = "{option}{each(" ", "=")}{value}"
-  second = "{option}{each(" ", "=")}{each(value, other_value)}"
-  given = if option == "--min-sightings" { merging } else { setup }
-  others = "{given} --facing decreasing".replace("{option} {value}", "")
-  refused = failure(2, "{option} was given twice (see --help)")
-
-  with_tool(() => {
-    expect run_command("{others} {first} found.csv").exit_code == 0
-    expect run_command("{others} {first} {second} found.csv") == refused
-    expect run_command("{second} {others} found.csv {first}") == refused
-
-    remove_input_files()
-    expect run_command("{others} {first} {second} found.csv") == refused
-  })
-}
-
-test "a second file of detections is refused" with scenarios {
-  with_tool(() => {
-    expect run_command("{setup} found.csv {each("found.csv", "-", "-- found.csv")}")
-      == failure(2, "too many arguments for DETECTIONS: expected 1 (see --help)")
-  })
-}
-
-test "each --lane adds a lane, even one of the same width" with scenarios {
-  with_tool(() => {
-    write_file("log.csv", "time_s,chainage_m\n0,11958\n1,11972\n2,11986\n3,12000\n")
-    write_file("found.csv", "{detections_header}75,2.5,1940,770,1980,790,=crack\n")
-    expect run_command("{setup} --lane 3650 found.csv")
-      == success(header, ["11999.000,7800,3,75,6.000,=crack"])
-  })
-}
-
-test "--max-range rejects what's farther, and leaves the other rows as they were" with scenarios {
-  with_tool(() => {
-    expect run_on("--max-range 10000", [
-      "45,1.5,940,820,980,840,pothole",
-      "29,0.9933,940,669,980,689,pothole",
-      "30,1,940,670,980,690,pothole",
-      "330,11,940,620,980,640,crack",
-    ])
-      == success(
-        header,
-        ["12020.000,1800,1,45,5.000,pothole", "12020.000,1800,1,30,10.000,pothole"],
-        rejections: [
-          `rejected: frame "29", pixel (960, 689): beyond the range limit`,
-          `rejected: frame "330", pixel (960, 640): its time is outside the log`,
-        ],
-      )
-  })
-}
-
-test "--min-sightings without --merge is a wrong option, and no file is read" with scenarios {
-  with_tool(() => {
-    remove_input_files()
-    expect run_command("{setup} --min-sightings {each(1, 2)} found.csv")
-      == failure(2, "--min-sightings needs --merge (see --help)")
-  })
-}
-
-test "a limit is a whole number from 1 to 1000000, or else no file is read" with scenarios {
-  (others, option) = each((setup, "--max-range"), (setup, "--merge"), (merging, "--min-sightings"))
-  with_tool(() => {
-    for value in ["1", "1000000"] {
-      expect run_command("{others} {option} {value} found.csv").exit_code == 0
-    }
-
-    remove_input_files()
-    for value in ["0", "-1", "1000001", "99999999999999999999", "1.5", "1e3", "0x10", "1_0", ""] {
-      outcome = run_command("{others} {option}={value} found.csv")
-      expect outcome.exit_code == 2 and outcome.stdout == ""
-      expect outcome.stderr.starts_with("locate-defects: {option}")
-    }
-  })
-}
-
-test "--size given twice, or with a value, is a wrong option, and no file is read" with scenarios {
-  with_tool(() => {
-    remove_input_files()
-    expect run_command("--size {setup} --size found.csv")
-      == failure(2, "--size was given twice (see --help)")
-    expect run_command("{setup} --size={each("true", "false", "1", "")} found.csv")
-      == failure(2, "--size doesn't take a value (see --help)")
-  })
-}
-
-test "a file that's named --size isn't a second --size" with scenarios {
-  with_tool(() => {
-    write_file("--size", detections)
-    expect run_command("{setup} --size -- --size")
-      == success(sized_header, ["12060.000,3800,2,150,10.000,pothole,3636,1200"])
-  })
-}
-
 fn jump_at(line: Int) -> CommandResult {
   failure(
     1,
@@ -321,73 +176,6 @@ test "a log whose chainage jumps is refused, even with --facing, or with no fram
     write_file("log.csv", logged)
     expect run_on(facing, ["15,0.5,880,600,1010,655,pothole"]) == jump_at(line)
     expect run_on(facing, []) == jump_at(line)
-  })
-}
-
-const too_low = `camera.json: "height_mm": must be from 300 to 1e6`
-const too_narrow = "--lane: must be at least 500 mm (see --help)"
-
-test "a height in meters is invalid input" with scenarios {
-  with_tool(() => {
-    write_file("camera.json", sample_calibration.replace("1400", "1.4"))
-    write_file("log.csv", sample_log)
-    expect run_on("", ["42,1.4,1290,520,1420,570,crack"]) == failure(1, too_low)
-  })
-}
-
-test "a lane in meters is a wrong option, and no file is read" with scenarios {
-  with_tool(() => {
-    command = "{files} --lane 4 --lane 4 --camera-offset 2 found.csv"
-    expect run_command(command) == failure(2, too_narrow)
-
-    remove_input_files()
-    expect run_command(command) == failure(2, too_narrow)
-  })
-}
-
-test "a height of 300, a lane of 500, a step of 100 m and 100 m a second are all allowed"
-    with scenarios {
-  with_tool(() => {
-    write_file("camera.json", calibration.replace("1500", "300"))
-    write_file("log.csv", "time_s,chainage_m\n0,12000\n0.5,12100\n10.5,13100\n")
-    found = ["6,0.25,940,630,980,640,crack", "165,5.5,1040,630,1080,640,crack"]
-    write_file("found.csv", detections_header + lines(found))
-    expect run_command("{files} --lane 500 --lane 3650 --camera-offset 250 found.csv")
-      == success(header, ["12053.000,250,1,6,3.000,crack", "12603.000,550,2,165,3.000,crack"])
-  })
-}
-
-// A size on a real van or road, in millimeters.
-type MountHeight = Int where 300 <= it <= 5000
-type RoadLane = Int where 500 <= it <= 8000
-type RoadLanes = List<RoadLane> where 1 <= it.size <= 4
-
-test "any real height and lanes are taken in millimeters, and refused if one is in meters" (
-  height_mm: MountHeight,
-  widths_mm: RoadLanes,
-  position: u8,
-) with scenarios {
-  in_mm = widths_mm.map(width => "--lane {width}")
-  wrong = Int(position) % widths_mm.size
-  var one_in_meters = copy in_mm
-  one_in_meters[wrong] = "--lane {widths_mm[wrong].ceil_div(1000)}"
-  others = "{files} --camera-offset 0 found.csv"
-
-  with_tool(() => {
-    write_file("camera.json", calibration.replace("1500", "{height_mm}"))
-    expect run_command("{in_mm.join(" ")} {others}").exit_code == 0
-    expect run_command("{one_in_meters.join(" ")} {others}") == failure(2, too_narrow)
-
-    write_file("camera.json", calibration.replace("1500", "{F64(height_mm) / 1000.0}"))
-    expect run_command("{in_mm.join(" ")} {others}") == failure(1, too_low)
-  })
-}
-
-test "a height or a lane that's just under its least is refused" with scenarios {
-  with_tool(() => {
-    expect run_command("{setup} --lane 499 found.csv") == failure(2, too_narrow)
-    write_file("camera.json", calibration.replace("1500", "299.999"))
-    expect run_command("{setup} found.csv") == failure(1, too_low)
   })
 }
 
