@@ -24,6 +24,21 @@ test "a column named Label keeps a crack and a pothole apart" with scenarios {
   })
 }
 
+test "columns may come in any order among unknown ones, and cells may be quoted or spaced"
+    with scenarios {
+  with_tool(() => {
+    write_file("found.csv", lines([
+      "id,Label,bottom,ID,right,top,left,time_s,frame",
+      `7,"crack, ""wide""",690,8,980,670,940,1,"clip 1,30"`,
+      "9, pothole ,840,10,1080,820,1040,2, 060 ",
+    ]))
+    expect run_command("{setup} found.csv") == success(header, [
+      `12020.000,1800,1,"clip 1,30",10.000,"crack, ""wide"""`,
+      "12025.000,2300,1,060,5.000,pothole",
+    ])
+  })
+}
+
 test "invalid input is named, and nothing is printed for the rows before it" with scenarios {
   with_tool(() => {
     expect run_command("{setup} -", input: "{detections}9,1,5,5,4,6,crack\n")
@@ -44,6 +59,20 @@ test "a row that isn't UTF-8 is named by its line" with scenarios {
     latin1_e_acute: [u8; 1] = [0xe9]
     write_file("found.csv", concat([detections, "9,1,5,5,6,6,pel", latin1_e_acute, "e\n"]))
     expect run_command("{setup} found.csv") == failure(1, "found.csv: line 3: the text isn't UTF-8")
+  })
+}
+
+test "a row's line counts empty lines, and each line of the header" with scenarios {
+  with_tool(() => {
+    write_file("found.csv", lines([
+      `id,"score`,
+      `(0 to 1)",id,frame,time_s,left,top,right,bottom`,
+      "1,0.9,1,30,1,940,670,980,690",
+      "",
+      "2,0.8,2,60,2,980,670,940,690",
+    ]))
+    expect run_command("{setup} found.csv")
+      == failure(1, "found.csv: line 5: a box needs left <= right and top <= bottom")
   })
 }
 

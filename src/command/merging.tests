@@ -1,6 +1,6 @@
 // The work list: --merge and --min-sightings.
-import server/scenarios { write_file }
-import ../main { falling_log, merged_header, run_on, success, with_tool }
+import server/scenarios { run_command, write_file }
+import ../main { falling_log, lines, merged_header, run_on, setup, success, with_tool }
 
 test "--merge gives each defect the row of its nearest sighting, and a count" with scenarios {
   with_tool(() => {
@@ -70,6 +70,41 @@ test "facing down the chainage, the work list runs down it too" with scenarios {
       "12080.000,2200,1,48,4.000,pothole,2",
       "12024.000,1800,1,210,6.000,crack,2",
     ])
+  })
+}
+
+test "the work list runs the way that the camera faces, even if the van backs up past zero"
+    with scenarios {
+  with_tool(() => {
+    write_file("log.csv", "time_s,chainage_m\n0,4.5\n10,-15.5\n")
+    found = [
+      "0,0,940,820,980,840,pothole",
+      "150,5,940,820,980,840,crack",
+      "300,10,940,1020,980,1040,pothole",
+    ]
+    expect run_on("--facing increasing --merge 1000", found) == success(merged_header, [
+      "-12.500,1800,1,300,3.000,pothole,1",
+      "-0.500,1800,1,150,5.000,crack,1",
+      "9.500,1800,1,0,5.000,pothole,1",
+    ])
+  })
+}
+
+test "a file with no label column is merged as if every label were empty" with scenarios {
+  with_tool(() => {
+    write_file("found.csv", lines([
+      "frame,time_s,left,top,right,bottom",
+      "15,0.5,940,520,980,540",
+      "30,1,940,670,980,690",
+      "45,1.5,860,820,900,840",
+      "48,1.6,1040,895,1080,915",
+    ]))
+    expect run_command("{setup} --merge 500 found.csv")
+      == success(
+        merged_header,
+        ["12020.000,1400,1,45,5.000,,1", "12020.000,2200,1,48,4.000,,2"],
+        rejections: [`rejected: frame "15", pixel (960, 540): at or above the horizon`],
+      )
   })
 }
 

@@ -4,6 +4,8 @@ import ../main {
   calibration, falling_log, run_on, sized_header, sized_merged_header, success, with_tool,
 }
 
+const rolled_calibration = calibration.replace(`clockwise_deg": 0`, `clockwise_deg": 10`)
+
 const tilted_calibration = `
   {"height_mm": 1400, "pitch_down_deg": 6, "roll_clockwise_deg": 4,
    "focal_length_px": 1100, "principal_point_px": {"x": 960, "y": 540}}
@@ -59,7 +61,7 @@ test "a box that reaches the horizon keeps its row, with an empty cell" with sce
     expect run_on("--size", ["30,1,910,540,1010,690,crack"])
       == success(sized_header, ["12020.000,1800,1,30,10.000,crack,,1000"])
 
-    write_file("camera.json", calibration.replace(`clockwise_deg": 0`, `clockwise_deg": 10`))
+    write_file("camera.json", rolled_calibration)
     expect run_on("--size", ["30,1,60,640,1860,690,crack", "30,1,60,500,1860,690,crack"])
       == success(sized_header, [
         "12020.154,1536,1,30,10.154,crack,5077,",
@@ -77,6 +79,22 @@ test "a merged row has the size of its nearest sighting, even if that has no len
 
     expect run_on("--size --merge 1000", [larger, "30,1,910,500,1010,1040,pothole"])
       == success(sized_merged_header, ["12013.000,1800,1,30,3.000,pothole,2,,300"])
+  })
+}
+
+test "a merged row may lack its width, its length or both" with scenarios {
+  with_tool(() => {
+    write_file("camera.json", rolled_calibration)
+    found = [
+      "30,1,60,640,1860,690,crack",
+      "60,2,910,500,1010,690,crack",
+      "90,3,60,500,1860,690,crack",
+    ]
+    expect run_on("--size --merge 1000", found) == success(sized_merged_header, [
+      "12020.154,1536,1,30,10.154,crack,1,5077,",
+      "12030.154,1536,1,60,10.154,crack,1,,1034",
+      "12040.154,1536,1,90,10.154,crack,1,,",
+    ])
   })
 }
 
