@@ -1,5 +1,10 @@
 // Decides which sightings are of the same defect.
-import sorted { SortedSet }
+//
+// There are two kinds of number here. An index is a detection's position in the file, and a rank is
+// a sighting's position once they're sorted nearest first. While sightings are being merged, a
+// defect is known by the rank of its first one. Only `find_starters` turns that into an index,
+// which is called the defect's starter, and is how other modules know it.
+import sorted { SortedMap }
 import ./survey { Detection, Limit, Outcome, Place }
 
 // Whether a sighting may be counted in the row of a defect that's at `row`.
@@ -28,13 +33,15 @@ pub spec fn may_stand_for(
     and (row.ahead_mm.abs() < own.ahead_mm.abs() or starter <= index)
 }
 
-// A detection that's placed. `index` is its position among all the detections.
+type Rank = Size
+
+// A detection that's placed.
 data Sighting { index: Size, frame: Str, label: Str, place: Place }
 
 fn Sighting.range_mm(self) -> Int { @place.ahead_mm.abs() }
 
-spec fn Sighting.may_join(self, starter: Sighting, tolerance_mm: Int) -> Bool {
-  @label == starter.label and is_close_enough(@place, starter.place, tolerance_mm)
+spec fn Sighting.may_join(self, first: Sighting, tolerance_mm: Int) -> Bool {
+  @label == first.label and is_close_enough(@place, first.place, tolerance_mm)
 }
 
 spec fn Sighting.is_from(self, detections: [Detection], outcomes: [Outcome]) -> Bool {
@@ -53,14 +60,14 @@ spec fn Sighting.comes_before(self, other: Sighting) -> Bool {
 fn Sighting.reach_mm(self, tolerance_mm: Limit) -> Int { tolerance_mm + @range_mm() / 10 }
 
 // Returns the sum of the differences in offset and chainage, or none if the sighting is too far
-// from the defect's starter to join it, or has another label.
-fn Sighting.distance_to(self, starter: Sighting, tolerance_mm: Limit) -> Int? {
-  claim (result is not none) == @may_join(starter, tolerance_mm)
+// from a defect's first sighting to join it, or has another label.
+fn Sighting.distance_to(self, first: Sighting, tolerance_mm: Limit) -> Int? {
+  claim (result is not none) == @may_join(first, tolerance_mm)
 
-  across = (@place.offset_mm - starter.place.offset_mm).abs()
-  along = (@place.chainage_mm - starter.place.chainage_mm).abs()
+  across = (@place.offset_mm - first.place.offset_mm).abs()
+  along = (@place.chainage_mm - first.place.chainage_mm).abs()
   if across > tolerance_mm or along > @reach_mm(tolerance_mm) { return none }
-  if @label != starter.label { return none }
+  if @label != first.label { return none }
   across + along
 }
 
@@ -94,54 +101,59 @@ fn nearest_first(detections: [Detection], outcomes: [Outcome]) -> List<Sighting>
 }
 
 // The defects that have been started, so that a sighting only has to try those around it. The road
-// is cut lengthwise into strips that are as wide as the tolerance. Each label has its own strips,
-// which hold their defects' chainages and numbers. Defects are numbered as they're started.
-type Strips {
-  width_mm: Limit,
-  starters: List<Size> = [],
-  defects: Map<(Text, Int), SortedSet<(Int, Size)>> = Map(),
+// is cut lengthwise into strips. Each label has its own, which hold their defects by chainage.
+type Strips { tolerance_mm: Limit, defects: Map<(Text, Int), SortedMap<(Int, Rank), ()>> = Map() }
+  claim every _, strip in @defects { strip.is_valid() }
+
+spec fn Strips.has(self, defect: Int) -> Bool {
+  any _, strip in @defects {
+    any entry in strip.entries() { entry.key.1 == defect }
+  }
 }
 
-fn Strips.number_at(self, place: Place) -> Int { place.offset_mm.floor_div(@width_mm) }
+// A strip is as wide as the tolerance, so a sighting's defect is in its own strip or a neighbor.
+fn Strips.strip_at(self, place: Place) -> Int { place.offset_mm.floor_div(@tolerance_mm) }
 
-fn Strips.add(edit self, sighting: Sighting, starter: Size) {
-  claim @starters == old @starters + [starter] and @width_mm == old @width_mm
+fn Strips.add(edit self, defect: Rank, first: Sighting) {
+  claim @tolerance_mm == old @tolerance_mm
+  claim every other: Int {
+    if @has(other) { other == defect or (old self).has(other) }
+  }
 
-  key = (Text(sighting.label), @number_at(sighting.place))
+  key = (Text(first.label), @strip_at(first.place))
   _ = @defects
-    .get_or_insert_by(key, () => SortedSet.new())
-    .add((sighting.place.chainage_mm, @starters.size))
-  @starters.push(starter)
+    .get_or_insert_by(key, () => SortedMap.new())
+    .put((first.place.chainage_mm, defect), ())
 }
 
-// Returns the starter of the defect that the sighting joins, if any. `taken` has the defects that
-// already have a sighting in its frame.
-fn Strips.closest(self, sighting: Sighting, sightings: [Sighting], taken: Set<Size>) -> Size? {
-  claim if result is some(starter) {
-    @starters.has(starter)
-      and starter < sightings.size
-      and sighting.may_join(sightings[starter], @width_mm)
-      and not taken.has(starter)
+// Returns the closest defect that the sighting may join, and in a tie the one that was started
+// first. `taken` has the defects that already have a sighting in its frame.
+fn Strips.closest(self, sighting: Sighting, sightings: [Sighting], taken: Set<Rank>) -> Rank? {
+  claim if result is some(defect) {
+    @has(defect)
+      and defect < sightings.size
+      and sighting.may_join(sightings[defect], @tolerance_mm)
+      and not taken.has(defect)
   }
 
   chainage = sighting.place.chainage_mm
-  own = @number_at(sighting.place)
-  var best: (Int, Size)? = none, reach = sighting.reach_mm(@width_mm)
-  for number in [own, own - 1, own + 1] {
-    strip = @defects.get((sighting.label, number)) else continue
+  own_strip = @strip_at(sighting.place)
+  var best: (Int, Rank)? = none, reach = sighting.reach_mm(@tolerance_mm)
+  for nearby_strip in [own_strip, own_strip - 1, own_strip + 1] {
+    strip = @defects.get((sighting.label, nearby_strip)) else continue
     above = strip.iter().at_least((chainage, 0))
     below = strip.iter().less_than((chainage, 0)).descending()
     for outward in [above, below] {
-      for (its_chainage, defect) in outward {
+      for entry in outward {
+        (its_chainage, defect) = entry.key
         if (its_chainage - chainage).abs() > reach { break }
-        starter = @starters[defect]
-        distance = sighting.distance_to(sightings[starter], @width_mm) else continue
-        if best is some(rival) and rival < (distance, starter) { continue }
-        if taken.has(starter) { continue }
+        distance = sighting.distance_to(sightings[defect], @tolerance_mm) else continue
+        if best is some(rival) and rival < (distance, defect) { continue }
+        if taken.has(defect) { continue }
 
         // No defect that's farther along the road than this can beat it.
         reach = min(reach, distance)
-        best = (distance, starter)
+        best = (distance, defect)
       }
     }
   }
@@ -149,14 +161,13 @@ fn Strips.closest(self, sighting: Sighting, sightings: [Sighting], taken: Set<Si
   best?.1
 }
 
-// Takes the sightings in the order given, and returns the position of each one's starter, which is
-// the sighting that started its defect. A defect is known by that position.
-fn assign(sightings: [Sighting], tolerance_mm: Limit) -> List<Size> {
+// Takes the sightings in the order given, and returns each one's defect.
+fn assign(sightings: [Sighting], tolerance_mm: Limit) -> List<Rank> {
   claim result.size == sightings.size
-  claim every at, starter in result {
-    starter <= at
-      and result[starter] == starter
-      and sightings[at].may_join(sightings[starter], tolerance_mm)
+  claim every rank, defect in result {
+    defect <= rank
+      and result[defect] == defect
+      and sightings[rank].may_join(sightings[defect], tolerance_mm)
   }
 
   claim every later in 0..result.size {
@@ -165,37 +176,40 @@ fn assign(sightings: [Sighting], tolerance_mm: Limit) -> List<Size> {
     }
   }
 
-  var starters = List<Size>(), strips = Strips { width_mm: tolerance_mm }
-  var defects_in_frame = Map<Str, Set<Size>>()
-  for at, sighting in sightings {
-    invariant starters.size == at and strips.width_mm == tolerance_mm
-    invariant every starter in strips.starters { starter < at and starters[starter] == starter }
-    invariant every done, starter in starters {
-      starter <= done
-        and starters[starter] == starter
-        and sightings[done].may_join(sightings[starter], tolerance_mm)
+  var assigned = List<Rank>(), started = Strips { tolerance_mm }
+  var defects_in_frame = Map<Str, Set<Rank>>()
+  for rank, sighting in sightings {
+    invariant assigned.size == rank and started.tolerance_mm == tolerance_mm
+    invariant every defect: Int {
+      if started.has(defect) { 0 <= defect < rank and assigned[defect] == defect }
     }
 
-    invariant every done, starter in starters {
-      defects_in_frame.get(sightings[done].frame) is some(defects) and defects.has(starter)
+    invariant every done, defect in assigned {
+      defect <= done
+        and assigned[defect] == defect
+        and sightings[done].may_join(sightings[defect], tolerance_mm)
     }
 
-    invariant every later in 0..at {
+    invariant every done, defect in assigned {
+      defects_in_frame.get(sightings[done].frame) is some(defects) and defects.has(defect)
+    }
+
+    invariant every later in 0..rank {
       every earlier in 0..later {
-        if starters[earlier] == starters[later] {
+        if assigned[earlier] == assigned[later] {
           sightings[earlier].frame != sightings[later].frame
         }
       }
     }
 
     edit taken = defects_in_frame.get_or_insert(sighting.frame, Set())
-    starter = strips.closest(sighting, sightings, taken) else at
-    if starter == at { strips.add(sighting, starter) }
-    taken.add(starter)
-    starters.push(starter)
+    defect = started.closest(sighting, sightings, taken) else rank
+    if defect == rank { started.add(defect, sighting) }
+    taken.add(defect)
+    assigned.push(defect)
   }
 
-  starters
+  assigned
 }
 
 // For each detection, returns the index of the one that started its defect, which may be its own,
@@ -225,9 +239,9 @@ pub fn find_starters(
   sightings = nearest_first(detections, outcomes)
   var starters: List<Size?> = List.filled(detections.size, none)
   assigned = assign(sightings, tolerance_mm)
-  for at, starter in assigned {
+  for rank, defect in assigned {
     invariant starters.size == detections.size
-    invariant every done in 0..at {
+    invariant every done in 0..rank {
       starters[sightings[done].index] == sightings[assigned[done]].index
     }
 
@@ -235,7 +249,7 @@ pub fn find_starters(
       if entry is not none { outcomes[index] is :placed(_) }
     }
 
-    starters[sightings[at].index] = sightings[starter].index
+    starters[sightings[rank].index] = sightings[defect].index
   }
 
   starters
