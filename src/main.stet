@@ -131,7 +131,7 @@ fn run(options: Options) {
         any work_list.build(_, _, given) returned list {
           given.tolerance_mm == tolerance_mm
             and given.min_sightings == (options.min_sightings else 1)
-            and list.has_one_row_for_each_defect()
+            and list.counts_each_kept_sighting_once()
             and list.is_true_to(survey, found, given)
             and list.keeps_frames_apart(found)
             and list.is_in_driving_order(survey.facing)

@@ -53,7 +53,7 @@ fn tally(outcomes: [Outcome], starters: [Size?], min_sightings: Limit) -> WorkLi
     is_fate_of(fate, outcomes[index], starters[index], starters, min_sightings)
   }
 
-  claim result.has_one_row_for_each_defect()
+  claim result.counts_each_kept_sighting_once()
   claim every defect in result.defects {
     outcomes[defect.starter] == :placed(defect.place) and defect.sightings >= min_sightings
   }
@@ -98,7 +98,7 @@ fn tally(outcomes: [Outcome], starters: [Size?], min_sightings: Limit) -> WorkLi
 }
 
 pub fn build(survey: Survey, detections: [Detection], rules: Rules) -> WorkList {
-  claim result.has_one_row_for_each_defect()
+  claim result.counts_each_kept_sighting_once()
   claim result.is_true_to(survey, detections, rules)
   claim result.keeps_frames_apart(detections)
   claim result.is_in_driving_order(survey.facing)

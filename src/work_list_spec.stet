@@ -20,7 +20,8 @@ spec fn is_fate_of(
 }
 
 // Each detection that isn't rejected is counted in exactly one row, and a row counts nothing else.
-pub spec fn WorkList.has_one_row_for_each_defect(self) -> Bool {
+// A defect on the road could still be split over several rows.
+pub spec fn WorkList.counts_each_kept_sighting_once(self) -> Bool {
   (every fate in @fates {
     if fate is :counted(starter) { @defects.count(defect => defect.starter == starter) == 1 }
   })
