@@ -1,9 +1,9 @@
 // Reads the three input files, and checks each number's range as it comes in.
 import csv
 import json
-import system
 import ./camera { Calibration, Coordinate }
 import ./chainage { Fix, Microseconds, Millimeters, Track }
+import ./csv_rows
 import ./survey { Detection, PixelBox }
 
 pub data Invalid { message: Text }
@@ -36,61 +36,16 @@ fn to_millimeters(meters: Meters) -> Millimeters {
   (RoundedMeters.from_float(meters, :half_even) else panic("Meters is in range")).units
 }
 
-// A heading names the same column whatever its case, and whatever spaces are around it.
-fn column_name(heading: Str) -> Text { heading.trim().lower_ascii() }
-
-// Returns the header's names and where it ends, or none if it's missing or malformed.
-fn read_header(text: Str) -> (List<Text>, Int)? {
-  var reader = csv.line_reader(','), size = 0
-  reader.max_row_bytes = system.no_limit
-  for line in text.split_inclusive('\n') {
-    size += line.size
-    match reader.add_line(line) {
-      :row => return (reader.row.map(heading => column_name(heading)), size)
-      :need_input => {}
-      :invalid(_) => return none
-    }
-  }
-
-  none
-}
-
-// csv.named_reader refuses any name that's repeated, except an empty one. So if the header repeats
-// a name, this returns the text with its unknown names erased, and each row on its old line.
-fn erase_unknown_names<Row: csv.Csv>(text: Str) -> Text? {
-  (names, header_size) = try read_header(text)
-  if Set.of(names).size == names.size { return none }
-
-  known = csv.column_names<Row>()
-  var header = csv.Writer.for_programs(',', line_ending: :lf)
-  header.write_row(names.map(name => if known.has(name) { name } else { "" }))
-  padding = "\n".repeat(text[..header_size].lines().size - 1)
-  padding + header.take_text() + text[header_size..]
-}
-
-// Passes on each row after the header, with its line number. Other columns are ignored.
+// Passes on each row after the header, with its line number.
 fn for_each_row<Row: csv.Csv + Owned>(
   text: Str,
   optional_columns: [Str],
   handle: fn(Row, Int) fails Invalid,
 ) {
-  {
-    erased = erase_unknown_names<Row>(text)
-    var reader = csv.named_reader(erased else text, ',')
-    reader.rename_columns(column_name)
-
-    // Otherwise an empty file, or the wrong one, could pass for a road with no defects.
-    for name in csv.column_names<Row>() {
-      if not reader.names.has(name) and not optional_columns.has(name) {
-        fail Invalid { message: "the header has no column named {name}" }
-      }
-    }
-
-    options = csv.RecordOptions { allow_missing: optional_columns, trim_cells: true }
-    while reader.next() { handle(reader.decode<Row>(options), reader.line) }
-  } catch e {
+  csv_rows.read<Row>(text, optional_columns, handle) catch e {
     fail Invalid {
       message: match e {
+        csv_rows.MissingColumn(column) => "the header has no column named {column.name}"
         csv.ParseError(error) => "{error}"
         csv.RecordError(error) => "{error}"
         Invalid(error) => error.message

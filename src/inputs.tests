@@ -312,6 +312,17 @@ test "a column that's read may not come twice, since either could be the right o
   expect parse_log("time_s,chainage_m,{space}chainage_m\n1,2,3\n") fails Invalid { .. }
 }
 
+test "a header over several lines is blamed by its last, and its rows keep their own" {
+  long_header = "\n\"time_s\n\",id,id,\"a\nnote\",chainage_m"
+  expect parse_log("{long_header},Time_s\n") fails Invalid {
+    message: "two columns have the same name, on line 4",
+  }
+
+  expect parse_log("{long_header}\n1,,,,20\n1,,,,30\n") fails Invalid {
+    message: "line 6: time_s must be later than in the row before",
+  }
+}
+
 test "a row keeps its line, whatever unknown columns there are" (
   extras: List<ExtraColumn>,
   starts_with_blank_line: Bool,
