@@ -4,6 +4,10 @@
 pub type Microseconds = Int where -4_000_000_000_000_000_000 <= it <= 4_000_000_000_000_000_000
 pub type Millimeters = Int where -1_000_000_000_000 <= it <= 1_000_000_000_000
 
+// These count the same units, and convert them from and to the seconds and meters in the files.
+pub type Seconds = Decimal(6)
+pub type Meters = Decimal(3)
+
 // Where the camera was at one moment.
 pub data Fix { time: Microseconds, chainage: Millimeters }
 

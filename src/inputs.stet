@@ -2,7 +2,7 @@
 import csv
 import json
 import ./camera { Calibration, Coordinate }
-import ./chainage { Fix, Microseconds, Millimeters, Track }
+import ./chainage { Fix, Meters, Microseconds, Millimeters, Seconds, Track }
 import ./csv_rows
 import ./survey { Detection, PixelBox }
 
@@ -22,18 +22,15 @@ pub fn parse_calibration(text: Str) -> Calibration {
 
 // Times and chainages are read as floats and then rounded, since other programs often write more
 // digits than a Decimal would take, as in 0.03333333333333333.
-type Seconds = F64 where -4e12 <= it <= 4e12, "must be from -4e12 to 4e12"
-type Meters = F64 where -1e9 <= it <= 1e9, "must be from -1e9 to 1e9"
+type FloatSeconds = F64 where -4e12 <= it <= 4e12, "must be from -4e12 to 4e12"
+type FloatMeters = F64 where -1e9 <= it <= 1e9, "must be from -1e9 to 1e9"
 
-type RoundedSeconds = Decimal(6)
-type RoundedMeters = Decimal(3)
-
-fn to_microseconds(seconds: Seconds) -> Microseconds {
-  (RoundedSeconds.from_float(seconds, :half_even) else panic("Seconds is in range")).units
+fn to_microseconds(seconds: FloatSeconds) -> Microseconds {
+  (Seconds.from_float(seconds, :half_even) else panic("FloatSeconds is in range")).units
 }
 
-fn to_millimeters(meters: Meters) -> Millimeters {
-  (RoundedMeters.from_float(meters, :half_even) else panic("Meters is in range")).units
+fn to_millimeters(meters: FloatMeters) -> Millimeters {
+  (Meters.from_float(meters, :half_even) else panic("FloatMeters is in range")).units
 }
 
 // Passes on each row after the header, with its line number.
@@ -54,7 +51,7 @@ fn for_each_row<Row: csv.Csv + Owned>(
   }
 }
 
-data LogRow { time_s: Seconds, chainage_m: Meters }
+data LogRow { time_s: FloatSeconds, chainage_m: FloatMeters }
 LogRow is csv.Csv
 
 pub fn parse_log(text: Str) -> Track {
@@ -86,7 +83,7 @@ pub fn parse_log(text: Str) -> Track {
 
 data DetectionRow {
   frame: Text,
-  time_s: Seconds,
+  time_s: FloatSeconds,
   left: Coordinate,
   top: Coordinate,
   right: Coordinate,

@@ -202,7 +202,10 @@ test "unknown columns are ignored, even if two have the same name" {
     == [Fix { time: 1_000_000, chainage: 20_000 }]
 }
 
-test "every time and chainage in range can be converted" (seconds: Seconds, meters: Meters) {
+test "every time and chainage in range can be converted" (
+  seconds: FloatSeconds,
+  meters: FloatMeters,
+) {
   expect (F64(to_microseconds(seconds)) / 1e6 - seconds).abs() <= 1e-6 + seconds.abs() * 1e-15
   expect (F64(to_millimeters(meters)) / 1e3 - meters).abs() <= 0.000501
 }

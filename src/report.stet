@@ -4,13 +4,12 @@ part report_spec
 
 import csv
 import json
+import ./chainage { Meters }
 import ./extent { Span }
 import ./survey { Detection, Place, Rejection, Survey }
 import ./work_list { Defect, Fate, WorkList }
 
 pub data Report { csv: Text, rejections: Text }
-
-type Meters = Decimal(3)
 
 const columns: List<Text> = ["chainage_m", "offset_mm", "lane", "frame", "ahead_m", "label"]
 const work_list_columns: List<Text> = columns + ["sightings"]
