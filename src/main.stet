@@ -118,8 +118,8 @@ fn run(options: Options) {
   claim if succeeds and options.merge_mm is none {
     any load_survey(_) returned survey {
       any inputs.parse_detections(_) returned found {
-        io.printed() == report.expected_csv(survey, found, options.with_size)
-          and printed_errors() == report.expected_rejections(survey, found)
+        io.printed() == report.expected_detections_csv(survey, found, options.with_size)
+          and printed_errors() == report.expected_detections_rejections(survey, found)
       }
     }
   }
@@ -136,8 +136,8 @@ fn run(options: Options) {
             and list.keeps_frames_apart(found)
             and list.is_in_driving_order(survey.facing)
             and io.printed()
-              == report.expected_work_list(survey, list.defects, found, options.with_size)
-            and printed_errors() == report.expected_fates(list.fates, found)
+              == report.expected_work_list_csv(survey, list.defects, found, options.with_size)
+            and printed_errors() == report.expected_work_list_rejections(list.fates, found)
         }
       }
     }
@@ -150,7 +150,7 @@ fn run(options: Options) {
     list = work_list.build(setup, detections, rules)
     print(report.of_work_list(setup, list, detections, options.with_size))
   } else {
-    print(report.build(setup, detections, options.with_size))
+    print(report.of_detections(setup, detections, options.with_size))
   }
 }
 

@@ -11,16 +11,19 @@ import ./work_list { Defect, Fate, WorkList }
 
 pub data Report { csv: Text, rejections: Text }
 
-const columns: List<Text> = ["chainage_m", "offset_mm", "lane", "frame", "ahead_m", "label"]
-const work_list_columns: List<Text> = columns + ["sightings"]
+const detection_columns: List<Text> = [
+  "chainage_m", "offset_mm", "lane", "frame", "ahead_m", "label",
+]
+
+const work_list_columns: List<Text> = detection_columns + ["sightings"]
 const size_columns: List<Text> = ["length_mm", "width_mm"]
 
 // for_people would alter some frames' names, and quote every row that has a negative offset.
 fn new_writer() -> csv.Writer { csv.Writer.for_programs(',', line_ending: :lf) }
 
-fn row(detection: Detection, place: Place) -> List<Text> {
+fn detection_row(detection: Detection, place: Place) -> List<Text> {
   claim result.size == 6
-  claim csv.format_row(result, result.size, ',') == row_text(detection, place)
+  claim csv.format_row(result, result.size, ',') == detection_text(detection, place)
 
   lane = match place.lane {
     :numbered(number) => "{number}"
@@ -37,12 +40,19 @@ fn row(detection: Detection, place: Place) -> List<Text> {
   ]
 }
 
+fn defect_row(detection: Detection, defect: Defect) -> List<Text> {
+  claim csv.format_row(result, result.size, ',') == defect_text(detection, defect)
+
+  detection_row(detection, defect.place) + ["{defect.sightings}"]
+}
+
 // The cell is empty if the span couldn't be measured, since any number would pass for a real one.
 fn span_cell(span: Span?) -> Text {
   if span is some(mm) { "{mm}" } else { "" }
 }
 
-fn finish_header(take names: List<Text>, with_size: Bool) -> List<Text> {
+// With --size, either report's header ends in two more columns, and each row in two more cells.
+fn add_size_columns(take names: List<Text>, with_size: Bool) -> List<Text> {
   proved require names.size > 1
   claim csv.format_row(result, result.size, ',') + "\n"
     == csv.format_row(old names, (old names).size, ',') + header_ending(with_size)
@@ -51,7 +61,7 @@ fn finish_header(take names: List<Text>, with_size: Bool) -> List<Text> {
   names + size_columns
 }
 
-fn finish_row(
+fn add_size_cells(
   take cells: List<Text>,
   survey: Survey,
   detection: Detection,
@@ -96,20 +106,23 @@ fn rejection_line(detection: Detection, rejection: Rejection) -> Text {
   "rejected: frame {frame}, pixel ({pixel.x}, {pixel.y}): {rejection.reason}\n"
 }
 
-pub fn build(survey: Survey, detections: [Detection], with_size: Bool = false) -> Report {
-  claim result.csv.bytes == expected_csv(survey, detections, with_size)
-  claim result.rejections.bytes == expected_rejections(survey, detections)
+// The report without --merge, which has a row for each detection that's placed.
+pub fn of_detections(survey: Survey, detections: [Detection], with_size: Bool) -> Report {
+  claim result.csv.bytes == expected_detections_csv(survey, detections, with_size)
+  claim result.rejections.bytes == expected_detections_rejections(survey, detections)
 
   var rows = new_writer(), rejections = ""
-  rows.write_row(finish_header(columns, with_size))
+  rows.write_row(add_size_columns(detection_columns, with_size))
   for at, detection in detections {
     invariant is_plain(rows)
-    invariant rows.pending_text() == expected_csv(survey, detections[..at], with_size)
-    invariant rejections.bytes == expected_rejections(survey, detections[..at])
+    invariant rows.pending_text() == expected_detections_csv(survey, detections[..at], with_size)
+    invariant rejections.bytes == expected_detections_rejections(survey, detections[..at])
 
     match survey.locate(detection) {
-      :placed(place) =>
-        rows.write_row(finish_row(row(detection, place), survey, detection, with_size))
+      :placed(place) => {
+        cells = detection_row(detection, place)
+        rows.write_row(add_size_cells(cells, survey, detection, with_size))
+      }
       :rejected(rejection) => rejections.add(rejection_line(detection, rejection))
     }
   }
@@ -117,35 +130,31 @@ pub fn build(survey: Survey, detections: [Detection], with_size: Bool = false) -
   Report { csv: rows.take_text(), rejections }
 }
 
-fn defect_row(detection: Detection, defect: Defect) -> List<Text> {
-  claim csv.format_row(result, result.size, ',') == defect_text(detection, defect)
-
-  row(detection, defect.place) + ["{defect.sightings}"]
-}
-
+// The report with --merge, which has a row for each defect.
 pub fn of_work_list(
   survey: Survey,
   list: WorkList,
   detections: [Detection],
   with_size: Bool,
 ) -> Report {
-  claim result.csv.bytes == expected_work_list(survey, list.defects, detections, with_size)
-  claim result.rejections.bytes == expected_fates(list.fates, detections)
+  claim result.csv.bytes == expected_work_list_csv(survey, list.defects, detections, with_size)
+  claim result.rejections.bytes == expected_work_list_rejections(list.fates, detections)
 
   var rows = new_writer(), rejections = ""
-  rows.write_row(finish_header(work_list_columns, with_size))
+  rows.write_row(add_size_columns(work_list_columns, with_size))
   for at, defect in list.defects {
     invariant is_plain(rows)
     invariant rows.pending_text()
-      == expected_work_list(survey, list.defects[..at], detections, with_size)
+      == expected_work_list_csv(survey, list.defects[..at], detections, with_size)
 
     nearest = detections[defect.starter]
-    rows.write_row(finish_row(defect_row(nearest, defect), survey, nearest, with_size))
+    cells = defect_row(nearest, defect)
+    rows.write_row(add_size_cells(cells, survey, nearest, with_size))
   }
 
   for index, fate in list.fates {
-    invariant rejections.bytes
-      == range_list(0, index).flat_map(done => expected_fate(list.fates, detections, done))
+    invariant rejections.bytes == range_list(0, index)
+      .flat_map(done => expected_fate_rejection(list.fates, detections, done))
 
     if fate is :rejected(rejection) { rejections.add(rejection_line(detections[index], rejection)) }
   }

@@ -2,8 +2,12 @@ import ./samples { level_survey, pothole }
 
 const header = "chainage_m,offset_mm,lane,frame,ahead_m,label\n"
 
+fn report_on(detections: [Detection]) -> Report {
+  of_detections(level_survey(), detections, with_size: false)
+}
+
 test "placed detections become rows, and the others are rejected" {
-  report = build(level_survey(), [
+  report = report_on([
     pothole("a", 5, 1160.0, 690.0),
     pothole("b", 5, 960.5, 540.0),
     pothole("c", 0, 760.0, 690.0),
@@ -18,12 +22,12 @@ test "placed detections become rows, and the others are rejected" {
 }
 
 test "with no detections, there's just the header" {
-  expect build(level_survey(), []) == Report { csv: header, rejections: "" }
+  expect report_on([]) == Report { csv: header, rejections: "" }
 }
 
 test "a frame's name is kept exactly, and can't break a row or a line" {
   name = "-1,\"a\"\nb"
-  report = build(level_survey(), [pothole(name, 5, 960.0, 690.0), pothole(name, 5, 960.0, 0.0)])
+  report = report_on([pothole(name, 5, 960.0, 690.0), pothole(name, 5, 960.0, 0.0)])
   expect csv.rows(report.csv, ',')[1][3] == name
   expect report.rejections.lines()
     == [`rejected: frame "-1,\"a\"\nb", pixel (960, 0): at or above the horizon`]
@@ -31,7 +35,7 @@ test "a frame's name is kept exactly, and can't break a row or a line" {
 
 test "a rejection escapes what a terminal would act on, and doesn't lose it" {
   frames = ["a\u{7f}", "a\u{85}", "a\u{200e}", "é\u{10fe80}"]
-  report = build(level_survey(), frames.map(frame => pothole(frame, 5, 960.0, 0.0)))
+  report = report_on(frames.map(frame => pothole(frame, 5, 960.0, 0.0)))
   expect report.rejections.lines() == [
     `rejected: frame "a\u007f", pixel (960, 0): at or above the horizon`,
     `rejected: frame "a\u0085", pixel (960, 0): at or above the horizon`,
@@ -100,7 +104,7 @@ test "each detection is reported once and in order, with its own frame, place, l
     }
   }
 
-  report = build(level_survey(), sightings.map(sighting => sighting.detection()))
+  report = report_on(sightings.map(sighting => sighting.detection()))
   expect csv.rows(report.csv, ',')[1..] == rows
   expect report.rejections.lines().map(line => read_rejection(line)) == rejections
 }

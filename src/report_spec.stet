@@ -1,35 +1,40 @@
 // What the report has to say, byte for byte. Only claims use this.
 part of report
 
-// The header, and then each detection's row, in order.
-pub spec fn expected_csv(survey: Survey, detections: [Detection], with_size: Bool) -> [u8] {
+// Without --merge, the header, and then each detection's row, in order.
+pub spec fn expected_detections_csv(
+  survey: Survey,
+  detections: [Detection],
+  with_size: Bool,
+) -> [u8] {
   "chainage_m,offset_mm,lane,frame,ahead_m,label"
     + header_ending(with_size)
-    + detections.flat_map(detection => expected_row(survey, detection, with_size))
+    + detections.flat_map(detection => expected_detection_row(survey, detection, with_size))
 }
 
-pub spec fn expected_rejections(survey: Survey, detections: [Detection]) -> [u8] {
-  detections.flat_map(detection => expected_rejection(survey, detection))
+// Without --merge, a line for each detection that's rejected, in order.
+pub spec fn expected_detections_rejections(survey: Survey, detections: [Detection]) -> [u8] {
+  detections.flat_map(detection => expected_detection_rejection(survey, detection))
 }
 
 // No defect goes missing, and none is both sent to a repair gang and rejected.
 pub proof fn is_reported_once(survey: Survey, detection: Detection, with_size: Bool) {
-  claim expected_row(survey, detection, with_size).is_empty()
-    != expected_rejection(survey, detection).is_empty()
+  claim expected_detection_row(survey, detection, with_size).is_empty()
+    != expected_detection_rejection(survey, detection).is_empty()
 }
 
-spec fn expected_row(survey: Survey, detection: Detection, with_size: Bool) -> [u8] {
+spec fn expected_detection_row(survey: Survey, detection: Detection, with_size: Bool) -> [u8] {
   :placed(place) = survey.locate(detection) else return []
-  row_text(detection, place) + row_ending(survey, detection, with_size)
+  detection_text(detection, place) + row_ending(survey, detection, with_size)
 }
 
-spec fn expected_rejection(survey: Survey, detection: Detection) -> [u8] {
+spec fn expected_detection_rejection(survey: Survey, detection: Detection) -> [u8] {
   :rejected(rejection) = survey.locate(detection) else return []
   rejection_text(detection, rejection)
 }
 
 // With --merge, the header, and then each defect's row, in order.
-pub spec fn expected_work_list(
+pub spec fn expected_work_list_csv(
   survey: Survey,
   defects: [Defect],
   detections: [Detection],
@@ -37,15 +42,15 @@ pub spec fn expected_work_list(
 ) -> [u8] {
   "chainage_m,offset_mm,lane,frame,ahead_m,label,sightings"
     + header_ending(with_size)
-    + defects.flat_map(defect => expected_defect(survey, detections, defect, with_size))
+    + defects.flat_map(defect => expected_defect_row(survey, detections, defect, with_size))
 }
 
 // With --merge, a line for each detection whose fate is a rejection, in order.
-pub spec fn expected_fates(fates: [Fate], detections: [Detection]) -> [u8] {
-  range_list(0, fates.size).flat_map(index => expected_fate(fates, detections, index))
+pub spec fn expected_work_list_rejections(fates: [Fate], detections: [Detection]) -> [u8] {
+  range_list(0, fates.size).flat_map(index => expected_fate_rejection(fates, detections, index))
 }
 
-spec fn expected_defect(
+spec fn expected_defect_row(
   survey: Survey,
   detections: [Detection],
   defect: Defect,
@@ -55,7 +60,7 @@ spec fn expected_defect(
   defect_text(detection, defect) + row_ending(survey, detection, with_size)
 }
 
-spec fn expected_fate(fates: [Fate], detections: [Detection], index: Int) -> [u8] {
+spec fn expected_fate_rejection(fates: [Fate], detections: [Detection], index: Int) -> [u8] {
   some(:rejected(rejection)) = fates.get(index) else return []
   detection = detections.get(index) else return []
   rejection_text(detection, rejection)
@@ -71,7 +76,7 @@ spec fn is_plain(rows: csv.Writer) -> Bool {
 
 spec fn cell(text: [u8]) -> [u8] { csv.format_cell(text, false, ',') }
 
-spec fn row_text(detection: Detection, place: Place) -> [u8] {
+spec fn detection_text(detection: Detection, place: Place) -> [u8] {
   chainage = cell(fixed_point_text(place.chainage_mm, 3))
   offset = cell(signed_decimal(place.offset_mm))
   lane = cell(if place.lane is :numbered(number) { signed_decimal(number) } else { "shoulder" })
@@ -90,7 +95,7 @@ spec fn row_text(detection: Detection, place: Place) -> [u8] {
 }
 
 spec fn defect_text(detection: Detection, defect: Defect) -> [u8] {
-  row_text(detection, defect.place) + "," + cell(signed_decimal(defect.sightings))
+  detection_text(detection, defect.place) + "," + cell(signed_decimal(defect.sightings))
 }
 
 // --size changes nothing but how the header and each row end.
