@@ -5,7 +5,7 @@ import ./chainage { Facing }
 import ./merge
 import ./survey { Detection, Limit, Outcome, Place, Rejection, Survey }
 
-pub data Rules { tolerance_mm: Limit, min_sightings: Limit = 1 }
+pub data Rules { tolerance_mm: Limit, min_sightings: Limit }
 
 // `starter` is the index of the detection that started the defect, and the place is that one's.
 pub data Defect { starter: Size, place: Place, sightings: Size }
