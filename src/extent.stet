@@ -1,6 +1,6 @@
 // Measures how much of the road a detection's box covers.
 import ./camera { Camera, Pixel }
-import ./survey { PixelBox }
+import ./pixel_box { PixelBox }
 
 pub type Span = Int where it >= 0
 

@@ -4,7 +4,8 @@ import json
 import ./camera { Calibration, Coordinate }
 import ./chainage { Fix, Meters, Microseconds, Millimeters, Seconds, Track }
 import ./csv_rows
-import ./survey { Detection, PixelBox }
+import ./pixel_box { PixelBox }
+import ./survey { Detection }
 
 pub data Invalid { message: Text }
 

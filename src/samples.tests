@@ -1,7 +1,8 @@
 // Helpers that several modules' tests share, whose answers can be worked out by hand.
 import ./camera { Calibration, Camera, Pixel }
 import ./chainage { Fix, Track }
-import ./survey { Detection, PixelBox, Survey }
+import ./pixel_box { PixelBox }
+import ./survey { Detection, Survey }
 
 // If it's level, a pixel that's 150 below the center is 10 m ahead, where a pixel is 10 mm wide.
 pub fn dashcam(pitch: F64, roll: F64) -> Camera {

@@ -1,7 +1,8 @@
 // Puts the camera, the log and the lanes together, to find where a detection is on the road.
-import ./camera { Camera, Coordinate, Distance, FrameSize, Pixel }
+import ./camera { Camera, Distance }
 import ./chainage { Facing, Microseconds, Millimeters, Track }
 import ./lanes { Lane }
+import ./pixel_box { PixelBox }
 
 // The value of an option that limits a distance or a count.
 pub type Limit = Int where 1 <= it <= 1_000_000, "must be from 1 to 1000000"
@@ -13,26 +14,6 @@ pub data Survey {
   facing: Facing,
   lane_widths: List<lanes.Width>,
   max_range_mm: Limit? = none,
-}
-
-pub data PixelBox { left: Coordinate, top: Coordinate, right: Coordinate, bottom: Coordinate }
-
-pub fn PixelBox.bottom_center(self) -> Pixel {
-  claim never panics
-  claim result.y == @bottom and ((result.x - @left) - (@right - result.x)).abs() <= 1e-5
-
-  Pixel { x: (@left + @right) / 2.0, y: @bottom }
-}
-
-pub fn PixelBox.top_center(self) -> Pixel {
-  claim never panics
-  claim result.y == @top and ((result.x - @left) - (@right - result.x)).abs() <= 1e-5
-
-  Pixel { ..@bottom_center(), y: @top }
-}
-
-fn PixelBox.is_cut_off(self, frame: FrameSize) -> Bool {
-  @left <= 1.0 or @right >= F64(frame.width - 1) or @bottom >= F64(frame.height - 1)
 }
 
 // Whether there's more than a pixel of the picture on each side of the box, and below it, so that
