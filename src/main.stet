@@ -6,9 +6,10 @@ import ./camera { Camera }
 import ./chainage { Facing, Millimeters }
 import ./inputs
 import ./lanes
+import ./merge { Tolerance }
 import ./report { Report }
-import ./survey { Limit, Survey }
-import ./work_list
+import ./survey { MaxRange, Survey }
+import ./work_list { MinSightings }
 
 // Prints the chainage, lateral offset and lane of each defect that was detected in dashcam frames.
 // DETECTIONS is a CSV of frame,time_s,left,top,right,bottom, or - for standard input.
@@ -19,9 +20,9 @@ data Options {
   lane_widths: LaneWidths,  // a lane's width, repeated for each lane from left to right
   camera_offset_mm: Millimeters,  // how far the camera is to the right of lane 1's left edge
   facing: Facing?,  // how chainage runs ahead of the camera, by default the way the log moves
-  max_range_mm: Limit?,  // reject a detection that's farther ahead or behind than this
-  merge_mm: Limit?,  // print one row for each defect, merging sightings that are this close
-  min_sightings: Limit?,  // with --merge, reject a defect that has fewer sightings than this
+  max_range_mm: MaxRange?,  // reject a detection that's farther ahead or behind than this
+  merge_mm: Tolerance?,  // print one row for each defect, merging sightings that are this close
+  min_sightings: MinSightings?,  // with --merge, reject a defect that has fewer sightings than this
   with_size: Bool,  // add the length and width of each row's box on the road
 } where min_sightings is none or merge_mm is not none, "--min-sightings needs --merge"
 

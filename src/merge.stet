@@ -5,7 +5,11 @@
 // defect is known by the rank of its first one. Only `find_starters` turns that into an index,
 // which is called the defect's starter, and is how other modules know it.
 import sorted { SortedMap }
-import ./survey { Detection, Limit, Outcome, Place }
+import ./survey { Detection, Outcome, Place }
+
+// How far a sighting may be from its defect, in millimeters. Along the road, its range adds to
+// this.
+pub type Tolerance = Int where 1 <= it <= 1_000_000, "must be from 1 to 1000000"
 
 // Whether a sighting may be counted in the row of a defect that's at `row`.
 pub spec fn is_close_enough(sighting: Place, row: Place, tolerance_mm: Int) -> Bool {
@@ -57,11 +61,11 @@ spec fn Sighting.comes_before(self, other: Sighting) -> Bool {
 }
 
 // How far along the road a sighting may be from its defect. Far sightings are less sure.
-fn Sighting.reach_mm(self, tolerance_mm: Limit) -> Int { tolerance_mm + @range_mm() / 10 }
+fn Sighting.reach_mm(self, tolerance_mm: Tolerance) -> Int { tolerance_mm + @range_mm() / 10 }
 
 // Returns the sum of the differences in offset and chainage, or none if the sighting is too far
 // from a defect's first sighting to join it, or has another label.
-fn Sighting.distance_to(self, first: Sighting, tolerance_mm: Limit) -> Int? {
+fn Sighting.distance_to(self, first: Sighting, tolerance_mm: Tolerance) -> Int? {
   claim (result is not none) == @may_join(first, tolerance_mm)
 
   across = (@place.offset_mm - first.place.offset_mm).abs()
@@ -102,7 +106,10 @@ fn nearest_first(detections: [Detection], outcomes: [Outcome]) -> List<Sighting>
 
 // The defects that have been started, so that a sighting only has to try those around it. The road
 // is cut lengthwise into strips. Each label has its own, which hold their defects by chainage.
-type Strips { tolerance_mm: Limit, defects: Map<(Text, Int), SortedMap<(Int, Rank), ()>> = Map() }
+type Strips {
+  tolerance_mm: Tolerance,
+  defects: Map<(Text, Int), SortedMap<(Int, Rank), ()>> = Map(),
+}
   claim every _, strip in @defects { strip.is_valid() }
 
 spec fn Strips.has(self, defect: Int) -> Bool {
@@ -162,7 +169,7 @@ fn Strips.closest(self, sighting: Sighting, sightings: [Sighting], taken: Set<Ra
 }
 
 // Takes the sightings in the order given, and returns each one's defect.
-fn assign(sightings: [Sighting], tolerance_mm: Limit) -> List<Rank> {
+fn assign(sightings: [Sighting], tolerance_mm: Tolerance) -> List<Rank> {
   claim result.size == sightings.size
   claim every rank, defect in result {
     defect <= rank
@@ -217,7 +224,7 @@ fn assign(sightings: [Sighting], tolerance_mm: Limit) -> List<Rank> {
 pub fn find_starters(
   detections: [Detection],
   outcomes: [Outcome],
-  tolerance_mm: Limit,
+  tolerance_mm: Tolerance,
 ) -> List<Size?> {
   require outcomes.size == detections.size
   claim result.size == detections.size

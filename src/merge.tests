@@ -8,7 +8,7 @@ fn seen(frame: Str, chainage: Int, offset: Int, ahead: Int) -> Seen {
 }
 
 // Merges sightings that are given by their places. None stands for a detection that was rejected.
-fn starters_of(file: [Seen?], tolerance_mm: Limit) -> List<Size?> {
+fn starters_of(file: [Seen?], tolerance_mm: Tolerance) -> List<Size?> {
   var detections = List<Detection>(), outcomes = List<Outcome>()
   for entry in file {
     detections.push(Detection {
@@ -111,14 +111,14 @@ fn model(file: [Seen?], tolerance_mm: Int) -> List<Size?> {
   starters
 }
 
-type Tolerance = Int where 1 <= it <= 6
+type SmallTolerance = Int where 1 <= it <= 6
 type Spread = Int where 1 <= it <= 30
 type FrameCount = Int where 1 <= it <= 40
 
 // Everything is within a few millimeters of zero, so that ties and exact limits are common.
 test "merging agrees with the model on a crowded patch of road" (
   seed: u32,
-  tolerance_mm: Tolerance,
+  tolerance_mm: SmallTolerance,
   length: Spread,
   width: Spread,
   frames: FrameCount,

@@ -4,8 +4,8 @@ import ./chainage { Facing, Microseconds, Millimeters, Track }
 import ./lanes { Lane }
 import ./pixel_box { PixelBox }
 
-// The value of an option that limits a distance or a count.
-pub type Limit = Int where 1 <= it <= 1_000_000, "must be from 1 to 1000000"
+// How far ahead or behind a detection may be, in millimeters.
+pub type MaxRange = Int where 1 <= it <= 1_000_000, "must be from 1 to 1000000"
 
 pub data Survey {
   camera: Camera,
@@ -13,7 +13,7 @@ pub data Survey {
   track: Track,
   facing: Facing,
   lane_widths: List<lanes.Width>,
-  max_range_mm: Limit? = none,
+  max_range_mm: MaxRange? = none,
 }
 
 // Whether there's more than a pixel of the picture on each side of the box, and below it, so that

@@ -3,9 +3,10 @@ part work_list_spec
 
 import ./chainage { Facing }
 import ./merge
-import ./survey { Detection, Limit, Outcome, Place, Rejection, Survey }
+import ./survey { Detection, Outcome, Place, Rejection, Survey }
 
-pub data Rules { tolerance_mm: Limit, min_sightings: Limit }
+pub type MinSightings = Int where 1 <= it <= 1_000_000, "must be from 1 to 1000000"
+pub data Rules { tolerance_mm: merge.Tolerance, min_sightings: MinSightings }
 
 // `starter` is the index of the detection that started the defect, and the place is that one's.
 pub data Defect { starter: Size, place: Place, sightings: Size }
@@ -38,7 +39,7 @@ fn count_sightings(starters: [Size?]) -> List<Size> {
 }
 
 // Lists the defects that were seen often enough, in the order of their starters.
-fn tally(outcomes: [Outcome], starters: [Size?], min_sightings: Limit) -> WorkList {
+fn tally(outcomes: [Outcome], starters: [Size?], min_sightings: MinSightings) -> WorkList {
   proved require starters.size == outcomes.size
   proved require every index, entry in starters {
     (entry is not none) == (outcomes[index] is :placed(_))
