@@ -98,12 +98,12 @@ fn quote_frame(frame: Str) -> Text {
   quoted
 }
 
-fn rejection_line(detection: Detection, rejection: Rejection) -> Text {
-  claim result.bytes == rejection_text(detection, rejection)
+fn rejection_line(detection: Detection, reason: Str) -> Text {
+  claim result.bytes == rejection_text(detection, reason)
 
   frame = quote_frame(detection.frame)
   pixel = detection.box.bottom_center()
-  "rejected: frame {frame}, pixel ({pixel.x}, {pixel.y}): {rejection.reason}\n"
+  "rejected: frame {frame}, pixel ({pixel.x}, {pixel.y}): {reason}\n"
 }
 
 // The report without --merge, which has a row for each detection that's placed.
@@ -123,7 +123,7 @@ pub fn of_detections(survey: Survey, detections: [Detection], with_size: Bool) -
         cells = detection_row(detection, place)
         rows.write_row(add_size_cells(cells, survey, detection, with_size))
       }
-      :rejected(rejection) => rejections.add(rejection_line(detection, rejection))
+      :rejected(rejection) => rejections.add(rejection_line(detection, rejection.reason))
     }
   }
 
@@ -156,7 +156,11 @@ pub fn of_work_list(
     invariant rejections.bytes == range_list(0, index)
       .flat_map(done => expected_fate_rejection(list.fates, detections, done))
 
-    if fate is :rejected(rejection) { rejections.add(rejection_line(detections[index], rejection)) }
+    match fate {
+      :counted(_) => {}
+      :seen_too_few_times => rejections.add(rejection_line(detections[index], "seen too few times"))
+      :rejected(rejection) => rejections.add(rejection_line(detections[index], rejection.reason))
+    }
   }
 
   Report { csv: rows.take_text(), rejections }

@@ -30,7 +30,7 @@ spec fn expected_detection_row(survey: Survey, detection: Detection, with_size: 
 
 spec fn expected_detection_rejection(survey: Survey, detection: Detection) -> [u8] {
   :rejected(rejection) = survey.locate(detection) else return []
-  rejection_text(detection, rejection)
+  rejection_text(detection, reason_text(rejection))
 }
 
 // With --merge, the header, and then each defect's row, in order.
@@ -45,7 +45,7 @@ pub spec fn expected_work_list_csv(
     + defects.flat_map(defect => expected_defect_row(survey, detections, defect, with_size))
 }
 
-// With --merge, a line for each detection whose fate is a rejection, in order.
+// With --merge, a line for each detection that isn't counted in a row, in order.
 pub spec fn expected_work_list_rejections(fates: [Fate], detections: [Detection]) -> [u8] {
   range_list(0, fates.size).flat_map(index => expected_fate_rejection(fates, detections, index))
 }
@@ -61,9 +61,13 @@ spec fn expected_defect_row(
 }
 
 spec fn expected_fate_rejection(fates: [Fate], detections: [Detection], index: Int) -> [u8] {
-  some(:rejected(rejection)) = fates.get(index) else return []
+  fate = fates.get(index) else return []
   detection = detections.get(index) else return []
-  rejection_text(detection, rejection)
+  match fate {
+    :counted(_) => []
+    :seen_too_few_times => rejection_text(detection, "seen too few times")
+    :rejected(rejection) => rejection_text(detection, reason_text(rejection))
+  }
 }
 
 // Whether the writer will add its next row just as `csv.format_row` gives it, and then an LF.
@@ -125,18 +129,19 @@ proof fn more_cells_change_no_others(cells: [Text], added: [Text], count: Int) {
 fn known_quote(frame: Str) -> Text? { quote_frame(frame) }
 fn known_digits(number: F64) -> Text? { "{number}" }
 
-spec fn rejection_text(detection: Detection, rejection: Rejection) -> [u8] {
+spec fn rejection_text(detection: Detection, reason: [u8]) -> [u8] {
   frame = known_quote(detection.frame) else ""
   pixel = detection.box.bottom_center()
   x = known_digits(pixel.x) else ""
   y = known_digits(pixel.y) else ""
-  reason: [u8] = match rejection {
+  "rejected: frame " + frame + ", pixel (" + x + ", " + y + "): " + reason + "\n"
+}
+
+spec fn reason_text(rejection: Rejection) -> [u8] {
+  match rejection {
     :horizon => "at or above the horizon"
     :outside_log => "its time is outside the log"
     :beyond_range => "beyond the range limit"
     :cut_off => "cut off by the frame's edge"
-    :too_few_sightings => "seen too few times"
   }
-
-  "rejected: frame " + frame + ", pixel (" + x + ", " + y + "): " + reason + "\n"
 }

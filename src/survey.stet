@@ -27,12 +27,12 @@ pub data Detection { frame: Text, time: Microseconds, box: PixelBox, label: Text
 
 pub data Place { chainage_mm: Int, offset_mm: Int, lane: Lane, ahead_mm: Distance }
 
+// Why a detection isn't placed.
 pub table Rejection | reason: Str {
   horizon           | "at or above the horizon"
   outside_log       | "its time is outside the log"
   beyond_range      | "beyond the range limit"
   cut_off           | "cut off by the frame's edge"
-  too_few_sightings | "seen too few times"
 }
 
 pub type Outcome = placed(Place) | rejected(Rejection)

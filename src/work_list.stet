@@ -12,7 +12,10 @@ pub data Rules { tolerance_mm: merge.Tolerance, min_sightings: MinSightings }
 pub data Defect { starter: Size, place: Place, sightings: Size }
 
 // What became of a detection.
-pub type Fate = counted(starter: Size) | rejected(Rejection)
+pub type Fate =
+  | counted(starter: Size)
+  | seen_too_few_times   // It was placed, but its defect has fewer than `min_sightings`.
+  | rejected(Rejection)  // It wasn't placed.
 
 pub data WorkList { defects: List<Defect>, fates: List<Fate> }
 
@@ -83,7 +86,7 @@ fn tally(outcomes: [Outcome], starters: [Size?], min_sightings: MinSightings) ->
       :placed(place) => {
         starter = starters[index] else panic("a detection that's placed has a starter")
         if counts[starter] < min_sightings {
-          fates.push(:rejected(:too_few_sightings))
+          fates.push(:seen_too_few_times)
           continue
         }
 

@@ -49,5 +49,5 @@ test "a defect that's seen too few times still takes its sightings from a neighb
   ]
   list = build(level_survey(), detections, Rules { ..usual_rules, min_sightings: 3 })
   expect list.defects.is_empty()
-  expect list.fates == List.filled(4, Fate.rejected(:too_few_sightings))
+  expect list.fates == List.filled(4, Fate.seen_too_few_times)
 }

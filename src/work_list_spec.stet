@@ -13,7 +13,7 @@ spec fn is_fate_of(
   if outcome is :rejected(rejection) { return fate == :rejected(rejection) }
   starter = own else return false
   if starters.count(entry => entry == starter) < min_sightings {
-    fate == :rejected(:too_few_sightings)
+    fate == :seen_too_few_times
   } else {
     fate == :counted(starter)
   }
@@ -49,7 +49,7 @@ pub spec fn WorkList.is_true_to(
       match fate {
         :counted(starter) =>
           merge.may_stand_for(detections, outcomes, rules.tolerance_mm, starter, index)
-        :rejected(:too_few_sightings) => outcomes[index] is :placed(_) and rules.min_sightings > 1
+        :seen_too_few_times => outcomes[index] is :placed(_) and rules.min_sightings > 1
         :rejected(rejection) => outcomes[index] == :rejected(rejection)
       }
     })
