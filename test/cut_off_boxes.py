@@ -4,13 +4,12 @@
 # true length and no less than its true width.
 import collections
 import csv
-import json
 import math
-import os
 import random
-import subprocess
 
-HEIGHT, PITCH, FOCAL_LENGTH, CAMERA_OFFSET = 1400, math.radians(6), 1100, 1800
+import harness
+
+HEIGHT, PITCH, FOCAL_LENGTH, CAMERA_OFFSET = 1400, 6, 1100, 1800
 FRAME_WIDTH, FRAME_HEIGHT = 1920, 1000  # The hood hides the last 80 of the 1080 rows.
 DEFECTS, SPACING = 600, 40_000
 
@@ -22,8 +21,9 @@ defects = [Defect(SPACING * (number + 1), random.randrange(-2000, 6000),
 
 
 def photograph(ahead, right):
-    depth = ahead * math.cos(PITCH) + HEIGHT * math.sin(PITCH)
-    drop = HEIGHT * math.cos(PITCH) - ahead * math.sin(PITCH)
+    pitch = math.radians(PITCH)
+    depth = ahead * math.cos(pitch) + HEIGHT * math.sin(pitch)
+    drop = HEIGHT * math.cos(pitch) - ahead * math.sin(pitch)
     return 960 + FOCAL_LENGTH * right / depth, 540 + FOCAL_LENGTH * drop / depth
 
 
@@ -38,10 +38,7 @@ def visible_box(defect, van):
     return (left, top, right, bottom) if left < right and top < bottom else None
 
 
-with open("camera.json", "w") as camera:
-    json.dump({"height_mm": HEIGHT, "pitch_down_deg": math.degrees(PITCH), "roll_clockwise_deg": 0,
-               "focal_length_px": FOCAL_LENGTH, "principal_point_px": {"x": 960, "y": 540},
-               "frame_size_px": {"width": FRAME_WIDTH, "height": FRAME_HEIGHT}}, camera)
+harness.write_calibration(HEIGHT, PITCH, 0, FOCAL_LENGTH, frame_size=(FRAME_WIDTH, FRAME_HEIGHT))
 
 frame = van = 0
 with open("log.csv", "w") as log, open("found.csv", "w") as found:
@@ -54,14 +51,8 @@ with open("log.csv", "w") as log, open("found.csv", "w") as found:
                 found.write(f"{frame},{frame / 30},{','.join(map(str, box))}\n")
             frame, van = frame + 1, van + random.randrange(200, 700)
 
-run = subprocess.run(
-    [os.environ["PROGRAM"], "--camera", "camera.json", "--log", "log.csv", "--lane", "3650", "--lane",
-     "3650", "--camera-offset", str(CAMERA_OFFSET), "--merge", "1000", "--max-range", "10000", "--size",
-     "found.csv"],
-    capture_output=True, text=True)
-assert run.returncode == 0, run.stderr[-500:]
-
-rows = list(csv.DictReader(run.stdout.splitlines()))
+printed, _ = harness.locate([3650, 3650], CAMERA_OFFSET, "--merge 1000 --max-range 10000 --size")
+rows = list(csv.DictReader(printed))
 assert len(rows) == len(defects), f"{len(rows)} rows for {len(defects)} defects"
 for row, defect in zip(rows, defects):
     assert row["chainage_m"] == f"{defect.chainage / 1000:.3f}", (row, defect)

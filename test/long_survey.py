@@ -2,11 +2,10 @@
 # Drives a ten-hour survey, photographs known defects, and checks that the built program, $PROGRAM,
 # puts each one back where it was, with and without its size. The log has a row for every frame, at
 # 30 frames a second.
-import json
 import math
-import os
 import random
-import subprocess
+
+import harness
 
 FRAMES = 10 * 3600 * 30
 HEIGHT, PITCH, ROLL, FOCAL_LENGTH = 1420, 7.5, -2.25, 1150
@@ -49,12 +48,10 @@ def lane(offset):
     return "shoulder"
 
 
-with open("camera.json", "w") as camera:
-    json.dump({"height_mm": HEIGHT, "pitch_down_deg": PITCH, "roll_clockwise_deg": ROLL,
-               "focal_length_px": FOCAL_LENGTH, "principal_point_px": {"x": 955, "y": 545}}, camera)
+harness.write_calibration(HEIGHT, PITCH, ROLL, FOCAL_LENGTH, center=(955, 545))
 
 random.seed(1)
-rows, rejected_frames = ["chainage_m,offset_mm,lane,frame,ahead_m,label"], []
+rows, rejections = ["chainage_m,offset_mm,lane,frame,ahead_m,label"], []
 sizes = ["length_mm,width_mm"]
 chainage = 600_000_000  # In millimeters, and falling.
 with open("log.csv", "w") as log, open("found.csv", "w") as found:
@@ -78,26 +75,6 @@ with open("log.csv", "w") as log, open("found.csv", "w") as found:
             rows.append(f"{(chainage - ahead) / 1000:.3f},{offset},{lane(offset)},{frame},{ahead / 1000:.3f},")
             sizes.append(size(left, top, right, y))
         else:
-            rejected_frames.append(str(frame))
+            rejections.append((frame, "at or above the horizon"))
 
-
-def check(options, expected_rows):
-    run = subprocess.run(
-        [os.environ["PROGRAM"], "--camera", "camera.json", "--log", "log.csv", "--lane", "3650",
-         "--lane", "3300", "--camera-offset", str(CAMERA_OFFSET), *options, "found.csv"],
-        capture_output=True, text=True)
-    assert run.returncode == 0, run.stderr[-500:]
-
-    printed = run.stdout.splitlines()
-    assert len(printed) == len(expected_rows), (len(printed), len(expected_rows))
-    for got, expected in zip(printed, expected_rows):
-        assert got == expected, (got, expected)
-
-    rejections = run.stderr.splitlines()
-    assert [line.split('"')[1] for line in rejections] == rejected_frames
-    assert all(line.endswith("at or above the horizon") for line in rejections)
-    return rejections
-
-
-sized_rows = [f"{row},{cells}" for row, cells in zip(rows, sizes)]
-assert check([], rows) == check(["--size"], sized_rows)
+harness.check_with_and_without_size([3650, 3300], CAMERA_OFFSET, "", rows, sizes, rejections)

@@ -3,20 +3,16 @@
 # row of potholes. Checks that the built program, $PROGRAM, gives each defect its one row, in seconds,
 # with and without its size.
 import collections
-import json
-import os
 import random
-import resource
-import subprocess
+
+import harness
 
 DETECTIONS = 1_000_000
 STOP = range(50_000, 50_000 + 10 * 60 * 30)  # In frames, at 30 a second.
 SPACING, MAX_RANGE, MIN_SIGHTINGS = 8000, 25_000, 3
 HALF_WIDTH, BOX_HEIGHT = 16, 15  # In pixels. With these, no end of a box is at a tie in rounding.
 
-with open("camera.json", "w") as camera:
-    json.dump({"height_mm": 1500, "pitch_down_deg": 0, "roll_clockwise_deg": 0,
-               "focal_length_px": 1000, "principal_point_px": {"x": 960, "y": 540}}, camera)
+harness.write_calibration(height=1500, pitch=0, roll=0, focal_length=1000)
 
 Sighting = collections.namedtuple("Sighting", "ahead index frame chainage offset label")
 sightings_of = collections.defaultdict(list)
@@ -67,37 +63,15 @@ for sightings in sightings_of.values():
 
 defects.sort(key=lambda defect: (defect[0].chainage, defect[0].offset, defect[0].index))
 rows = ["chainage_m,offset_mm,lane,frame,ahead_m,label,sightings"]
-sized_rows = [f"{rows[0]},length_mm,width_mm"]
+sizes = ["length_mm,width_mm"]
 for nearest, count in defects:
     lane = "shoulder" if nearest.offset < 0 else nearest.offset // 3650 + 1
     rows.append(f"{nearest.chainage / 1000:.3f},{nearest.offset},{lane},{nearest.frame},"
                 f"{nearest.ahead / 1000:.3f},{nearest.label},{count}")
     top_ahead = round(1000 * 1500 / (1000 * 1500 / nearest.ahead - BOX_HEIGHT))
     width = 2 * round(HALF_WIDTH * nearest.ahead / 1000)
-    sized_rows.append(f"{rows[-1]},{top_ahead - nearest.ahead},{width}")
+    sizes.append(f"{top_ahead - nearest.ahead},{width}")
 
-
-def check(options, expected_rows):
-    seconds_before = resource.getrusage(resource.RUSAGE_CHILDREN).ru_utime
-    run = subprocess.run(
-        [os.environ["PROGRAM"], "--camera", "camera.json", "--log", "log.csv", "--lane", "3650",
-         "--lane", "3650", "--camera-offset", "1800", "--merge", "1000", "--max-range", str(MAX_RANGE),
-         "--min-sightings", str(MIN_SIGHTINGS), *options, "found.csv"],
-        capture_output=True, text=True)
-    assert run.returncode == 0, run.stderr[-500:]
-
-    printed = run.stdout.splitlines()
-    assert len(printed) == len(expected_rows), (len(printed), len(expected_rows))
-    for got, expected in zip(printed, expected_rows):
-        assert got == expected, (got, expected)
-
-    rejected = [(int(line.split('"')[1]), line.split("): ")[1]) for line in run.stderr.splitlines()]
-    assert rejected == [(frame, reason) for _, frame, reason in sorted(rejections)]
-
-    # This counts processor time, which a busy machine doesn't add to. It's about 2 seconds.
-    seconds = resource.getrusage(resource.RUSAGE_CHILDREN).ru_utime - seconds_before
-    assert seconds < 20, seconds
-    return run.stderr
-
-
-assert check([], rows) == check(["--size"], sized_rows)
+options = f"--merge 1000 --max-range {MAX_RANGE} --min-sightings {MIN_SIGHTINGS}"
+in_file_order = [(frame, reason) for _, frame, reason in sorted(rejections)]
+harness.check_with_and_without_size([3650, 3650], 1800, options, rows, sizes, in_file_order)
