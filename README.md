@@ -3,20 +3,17 @@
 Turns the boxes that a detector draws on dashcam frames into places on the road. It projects the
 bottom center of each box onto a flat road, and prints the defect's chainage, lateral offset and lane.
 
-    stet build -o tmp/locate-defects
-    tmp/locate-defects --camera sample/camera.json --log sample/log.csv \
+    $ stet build -o tmp/locate-defects
+    $ tmp/locate-defects --camera sample/camera.json --log sample/log.csv \
       --lane 3650 --lane 3650 --camera-offset 1800 sample/detections.csv
-
-The rows go to standard output:
-
+    rejected: frame "57", pixel (730, 400): at or above the horizon
     chainage_m,offset_mm,lane,frame,ahead_m,label
     12013.567,1690,1,15,6.617,pothole
     12029.417,5357,2,42,9.837,crack
     12041.603,-940,shoulder,75,6.253,edge break
 
-A detection that's at or above the horizon, or whose time is outside the log, goes to standard error:
-
-    rejected: frame "57", pixel (730, 400): at or above the horizon
+The rows go to standard output. A detection that's at or above the horizon, or whose time is outside the
+log, goes to standard error.
 
 `offset_mm` is measured to the right of the lane line, which is the left edge of lane 1 as the camera
 sees it. Anything outside the lanes is `shoulder`, on either side and however far out. `ahead_m` is how
@@ -47,20 +44,16 @@ horizon, the log and the range limit come first as reasons.
 ## A work list, with one row for each defect
 Start with `--merge 1000 --max-range 10000`. This example also drops what was seen only once:
 
-    tmp/locate-defects --camera sample/camera.json --log sample/log.csv \
+    $ tmp/locate-defects --camera sample/camera.json --log sample/log.csv \
       --lane 3650 --lane 3650 --camera-offset 1800 \
       --merge 1000 --max-range 10000 --min-sightings 2 sample/sightings.csv
-
-Its seven detections give two rows:
-
+    rejected: frame "3", pixel (951.5, 551): beyond the range limit
+    rejected: frame "75", pixel (1067, 665): seen too few times
     chainage_m,offset_mm,lane,frame,ahead_m,label,sightings
     12013.596,1700,1,21,3.866,pothole,3
     12029.406,3551,1,51,5.566,crack,2
 
-and two rejections:
-
-    rejected: frame "3", pixel (951.5, 551): beyond the range limit
-    rejected: frame "75", pixel (1067, 665): seen too few times
+Its seven detections give two rows and two rejections.
 
 A detection's range is its `ahead_m`, in millimeters and without any sign. A sighting is a detection
 that's placed, within any range limit, and not cut off. MM and N are whole numbers from 1 to 1000000.
@@ -87,15 +80,16 @@ Merging has its limits:
 ## Each defect's size
 `--size` adds two columns at the end of the header and of each row, with or without `--merge`:
 
-    tmp/locate-defects --camera sample/camera.json --log sample/log.csv \
+    $ tmp/locate-defects --camera sample/camera.json --log sample/log.csv \
       --lane 3650 --lane 3650 --camera-offset 1800 \
       --merge 1000 --max-range 10000 --min-sightings 2 --size sample/sightings.csv
-
-The other cells, the order of the rows and the rejections stay as they were:
-
+    rejected: frame "3", pixel (951.5, 551): beyond the range limit
+    rejected: frame "75", pixel (1067, 665): seen too few times
     chainage_m,offset_mm,lane,frame,ahead_m,label,sightings,length_mm,width_mm
     12013.596,1700,1,21,3.866,pothole,3,930,752
     12029.406,3551,1,51,5.566,crack,2,1283,719
+
+The other cells, the order of the rows and the rejections stay as they were.
 
 `length_mm` runs along the road, from the box's bottom center to its top center. `width_mm` runs across
 it, from the bottom left corner to the bottom right. Each end is rounded to a millimeter first, and
